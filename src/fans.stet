@@ -1,0 +1,79 @@
+// Fans, and the timers and wall sensors that choose their stages. Stage 0 is off.
+import ./air
+import ./airflow { Flow }
+import ./clock { Minute }
+
+pub type Ppm = Int where 0 <= it <= 1_000_000
+pub type Watts = Int where 0 <= it <= 1_000_000
+pub type LagSeconds = Int where 0 <= it <= 3600
+
+pub type Control = timers | sensors
+
+// A stage switches on when the reading reaches `on_ppm`, and stays on until it falls to `off_ppm`.
+pub data Thresholds { on_ppm: Ppm, off_ppm: Ppm }
+
+// `flows` is all the air that the fan moves in this stage, and isn't added to a lower stage's.
+pub data Stage { flows: List<Flow>, watts: Watts }
+
+// The fan runs in at least this stage, from the start of one minute until the start of another.
+pub data Run { from: Minute, until: Minute, stage: Size }
+
+// A fan follows the highest reading in `rooms`. It has thresholds for each of its stages.
+pub data Controller { rooms: List<Size>, thresholds: List<Thresholds> }
+
+pub data Fan { name: Text, stages: List<Stage>, timer: List<Run>, controller: Controller? }
+
+pub fn Fan.flows(self, stage: Size) -> List<Flow> {
+  if stage == 0 { [] } else { @stages[stage - 1].flows }
+}
+
+pub fn Fan.watts(self, stage: Size) -> Watts {
+  if stage == 0 { 0 } else { @stages[stage - 1].watts }
+}
+
+// Returns the highest stage of the runs that cover this minute.
+pub fn timed_stage(runs: [Run], minute: Int) -> Size {
+  claim every run in runs {
+    if run.from <= minute < run.until { result >= run.stage }
+  }
+
+  claim result == 0 or any run in runs { run.from <= minute < run.until and run.stage == result }
+
+  var stage: Size = 0
+  for run in runs {
+    if run.from <= minute < run.until { stage = max(stage, run.stage) }
+  }
+
+  stage
+}
+
+// Returns the stage that a reading calls for, when the last one called for `current`.
+pub fn sensed_stage(thresholds: [Thresholds], current: Size, reading_ppm: Int) -> Size {
+  claim result <= thresholds.size
+
+  // A stage whose threshold is reached is always running, or a higher one is.
+  claim every at, stage in thresholds {
+    if reading_ppm >= stage.on_ppm { result > at }
+  }
+
+  // A fan doesn't speed up before its threshold, or slow down before the air has cleared.
+  claim if result > current { reading_ppm >= thresholds[result - 1].on_ppm }
+  claim if result < current <= thresholds.size { reading_ppm <= thresholds[current - 1].off_ppm }
+
+  var chosen: Size = 0
+  for at, stage in thresholds {
+    is_held = at < current and reading_ppm > stage.off_ppm
+    if reading_ppm >= stage.on_ppm or is_held { chosen = at + 1 }
+  }
+
+  chosen
+}
+
+// Returns a sensor's reading one step later. It closes 63% of a gap in `lag` seconds.
+pub fn next_reading(reading: Int, level: Int, lag: LagSeconds) -> Int {
+  // The reading moves toward the air, and never past it.
+  claim min(reading, level) <= result <= max(reading, level)
+
+  if lag <= air.step_seconds { return level }
+  reading + (level - reading) * air.step_seconds / lag
+}

@@ -1,0 +1,22 @@
+test "a run covers its first minute and not its last, and the higher of two runs wins" {
+  runs = [Run { from: 60, until: 120, stage: 2 }, Run { from: 90, until: 150, stage: 1 }]
+  expect [59, 60, 119, 120, 149, 150].map(minute => timed_stage(runs, minute)) == [0, 2, 2, 1, 1, 0]
+}
+
+test "a stage holds between its two thresholds" {
+  thresholds = [Thresholds { on_ppm: 800, off_ppm: 600 }, Thresholds { on_ppm: 1100, off_ppm: 900 }]
+  var stage: Size = 0, stages = List<Int>()
+  for reading in [799, 800, 1099, 1100, 901, 900, 601, 600, 799, 2000, 700] {
+    stage = sensed_stage(thresholds, stage, reading)
+    stages.push(stage)
+  }
+
+  expect stages == [0, 1, 1, 2, 2, 1, 1, 0, 0, 2, 1]
+}
+
+test "a sensor shows 63% of a jump after its lag" {
+  var reading = 0
+  for _ in 0..300 / air.step_seconds { reading = next_reading(reading, 1_000_000, 300) }
+  expect 630_000 < reading < 640_000
+  expect next_reading(0, 1_000_000, 0) == 1_000_000
+}
