@@ -1,0 +1,72 @@
+// Classes, and what makes a timetable one that can be run.
+import ./clock { Minute }
+
+// The carbon dioxide that an average adult exhales, at about 14.4 liters an hour for each MET.
+pub table Effort | liters_per_hour: Int {
+  resting        | 18
+  light          | 36
+  moderate       | 72
+  hard           | 108
+  all_out        | 144
+}
+
+pub type People = Int where 0 <= it <= 1000
+pub type Length = Int where 1 <= it <= 24 * 60
+
+pub data Class {
+  name: Text,
+  room: Size,
+  start: Minute,
+  minutes: Length,
+  people: People,
+  effort: Effort,
+  is_fixed: Bool = false,
+}
+
+pub fn Class.end(self) -> Int { @start + @minutes }
+
+pub data Hours { opens: Minute, closes: Minute } where opens < closes
+
+// Each number is a class's position in the timetable.
+pub type Conflict = outside_hours(Size) | double_booked(Size, Size)
+
+pub spec fn is_runnable(classes: [Class], hours: Hours) -> Bool {
+  every at, class in classes {
+    hours.opens <= class.start
+      and class.start + class.minutes <= hours.closes
+      and every other in classes[..at] {
+        other.room != class.room
+          or other.start + other.minutes <= class.start
+          or class.start + class.minutes <= other.start
+      }
+  }
+}
+
+pub fn find_conflict(classes: [Class], hours: Hours) -> Conflict? {
+  claim (result is none) == is_runnable(classes, hours)
+
+  for at, class in classes {
+    if class.start < hours.opens or class.end() > hours.closes { return :outside_hours(at) }
+    if classes[..at].find_where(other => shares_room_with(class, other)) is some(other) {
+      return :double_booked(other, at)
+    }
+  }
+
+  none
+}
+
+fn shares_room_with(a: Class, b: Class) -> Bool {
+  a.room == b.room and max(a.start, b.start) < min(a.end(), b.end())
+}
+
+// Returns the liters an hour that are breathed out in each room during this minute.
+pub fn exhaled(classes: [Class], room_count: Size, minute: Minute) -> List<Int> {
+  var liters = List.filled(room_count, 0)
+  for class in classes {
+    if class.start <= minute < class.end() {
+      liters[class.room] += class.people * class.effort.liters_per_hour
+    }
+  }
+
+  liters
+}
