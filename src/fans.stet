@@ -47,8 +47,17 @@ pub fn timed_stage(runs: [Run], minute: Int) -> Size {
   stage
 }
 
+// Returns the stage that the fan's sensors call for. `readings` has each room's, in parts per
+// billion.
+pub fn Fan.sensed_stage(self, current: Size, readings: [Int]) -> Size {
+  some(controller) = @controller else return 0
+  var highest = 0
+  for room in controller.rooms { highest = max(highest, readings[room]) }
+  stage_for_reading(controller.thresholds, current, highest / air.ppb_per_ppm)
+}
+
 // Returns the stage that a reading calls for, when the last one called for `current`.
-pub fn sensed_stage(thresholds: [Thresholds], current: Size, reading_ppm: Int) -> Size {
+fn stage_for_reading(thresholds: [Thresholds], current: Size, reading_ppm: Int) -> Size {
   claim result <= thresholds.size
 
   // A stage whose threshold is reached is always running, or a higher one is.

@@ -7,7 +7,7 @@ test "a stage holds between its two thresholds" {
   thresholds = [Thresholds { on_ppm: 800, off_ppm: 600 }, Thresholds { on_ppm: 1100, off_ppm: 900 }]
   var stage: Size = 0, stages = List<Int>()
   for reading in [799, 800, 1099, 1100, 901, 900, 601, 600, 799, 2000, 700] {
-    stage = sensed_stage(thresholds, stage, reading)
+    stage = stage_for_reading(thresholds, stage, reading)
     stages.push(stage)
   }
 
