@@ -1,0 +1,30 @@
+const evening: Str = embed "../examples/evening.json"
+
+fn refusal(old_text: Str, new_text: Str) -> Text {
+  _ = parse(evening.replace(old_text, new_text)) catch e { return e.message }
+  "accepted"
+}
+
+test "the example is read" {
+  file = parse(evening)
+  expect file.opens.minute == 960 and file.control == :timers and file.rooms.size == 3
+  expect file.classes.map(class => class.fixed) == [false, true, false, false, true]
+}
+
+test "a value that doesn't fit is refused, with its line" {
+  expect refusal(`"21:30"`, `"25:00"`) == `line 3: "closes": must be a time from 00:00 to 24:00`
+  expect refusal(`"volume_m3": 260`, `"volume_m3": 0`)
+    == `line 7: "rooms[0].volume_m3": must be 1 to 1000000`
+  expect refusal(`"people": 14`, `"people": 14.5`)
+    == `line 61: "classes[0].people": must be a whole number`
+  expect refusal(`"light"`, `"lazy"`)
+    == `line 64: "classes[3].effort": must be resting, light, moderate, hard or all_out`
+  expect refusal(`"Stretch"`, `"a\u001b"`)
+    == `line 64: "classes[3].name": can't be blank or hold control characters`
+}
+
+// If this were skipped, a class that was meant to be fixed could move.
+test "a misspelled field is refused" {
+  expect refusal(`"fixed"`, `"fxed"`)
+    == `"classes[1]": line 62: fxed isn't allowed here. Did you mean fixed?`
+}

@@ -1,0 +1,60 @@
+const evening: Str = embed "../examples/evening.json"
+
+// Loads the example with one piece of its text replaced, and returns why it was refused.
+fn refusal(old_text: Str, new_text: Str) -> Text {
+  _ = load(gym_file.parse(evening.replace(old_text, new_text))) catch e { return e.message }
+  "accepted"
+}
+
+test "the example loads, and a door carries air both ways" {
+  (gym, schedule) = load(gym_file.parse(evening))
+  expect airflow.inflow(gym.building.constant_flows, 1) == 330
+  expect airflow.outflow(gym.building.constant_flows, 1) == 330
+  expect schedule.classes.map(class => class.room) == [0, 0, 0, 1, 1]
+}
+
+test "airflows that don't balance are refused, with the room named" {
+  expect refusal(`{"from": "Lobby", "to": "outside"`, `{"from": "Yoga", "to": "outside"`)
+    == `the airflows in "Yoga" don't balance: 330 m3/h comes in and 390 goes out`
+  expect refusal("1400", "1399")
+    == `the airflows in "Cycling" don't balance with "Cycling fan" in stage 2: `
+      + "1810 m3/h comes in and 1809 goes out"
+}
+
+table Mistake  | old_text: Str       | new_text: Str       | message: Str {
+  closes_first | `"21:30"`           | `"16:00"`           | "has to close after it opens"
+  low_limit    | `"limit_ppm": 1500` | `"limit_ppm": 420`  | "has to be above outdoor_ppm"
+  outside_room | `"name": "Lobby"`   | `"name": "Outside"` | `can't be named "outside"`
+  same_room    | `"name": "Lobby"`   | `"name": "yoga"`    | `two rooms are named "yoga"`
+  same_fan     | "Yoga fan"          | "Cycling fan"       | `two fans are named "Cycling fan"`
+  lost_door    | `["Yoga", "Lobby"]` | `["Yoga", "Loby"]`  | `duct names "Loby", which isn't`
+  looped_door  | `["Yoga", "Lobby"]` | `["Yoga", "Yoga"]`  | `from "Yoga" to itself`
+  gale         | `"volume_m3": 260`  | `"volume_m3": 2`    | `"Cycling" can be replaced in under`
+  lost_sensor  | `["Yoga"]`          | `["outside"]`       | `fan "Yoga fan" names "outside"`
+  no_lag       | `["Yoga"]`          | `["Lobby"]`         | `"Lobby", so that room needs`
+  no_sensor    | `["Yoga"]`          | "[]"                | "but no sensors"
+  no_threshold | `"on_ppm": 900,`    | ""                  | "needs on_ppm and off_ppm"
+  no_band      | `"off_ppm": 700`    | `"off_ppm": 900`    | "an off_ppm below its on_ppm"
+  unordered    | `"on_ppm": 900`     | `"on_ppm": 1300`    | "higher on_ppm than stage 1"
+  backward_run | `"20:30"`           | `"19:00"`           | "has to end after it starts"
+  high_stage   | `"stage": 1`        | `"stage": 2`        | "needs a stage from 1 to 1"
+  lost_class   | `"room": "Yoga"`    | `"room": "Pool"`    | `class "Stretch" names "Pool"`
+  late_class   | `"21:30"`           | `"19:59"`           | `"Slow flow" at 19:00 isn't within`
+  overlap      | `"17:50"`           | `"17:44"`           | `at 17:44 overlap in "Cycling"`
+}
+
+test "each mistake is refused, and named" {
+  mistake = each(Mistake.all)
+  expect refusal(mistake.old_text, mistake.new_text).contains(mistake.message)
+}
+
+test "there has to be a room, and a fan has to have a stage" {
+  file = gym_file.parse(evening)
+  expect load(GymFile { ..file, rooms: [] }) fails Refusal {
+    message: "there has to be at least one room",
+  }
+
+  expect load(GymFile { ..file, fans: [gym_file.Fan { name: "Roof", stages: [] }] }) fails Refusal {
+    message: `fan "Roof" has no stages`,
+  }
+}
