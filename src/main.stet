@@ -2,6 +2,7 @@
 import cli
 import io
 import system
+import ./comparison
 import ./day
 import ./fans { Control }
 import ./gym_file { GymFile, Refusal }
@@ -11,6 +12,7 @@ import ./report
 // Follows exhaled carbon dioxide through a gym's studios.
 type Command =
   | simulate(file: cli.File, Simulate)  // show the air in each class and room
+  | compare(file: cli.File)             // set timers beside sensor control
 
 data Simulate {
   control: Control?,  // what runs the fans, in place of the file's choice
@@ -39,9 +41,15 @@ fn simulate_day(file: cli.File, options: Simulate) -> Answer {
   }
 }
 
+fn compare_controls(file: cli.File) -> Answer {
+  (gym, schedule) = loading.load(read_gym(file, none))
+  Answer { text: comparison.describe(gym, schedule) }
+}
+
 fn run(command: Command) -> Answer {
   match command {
     :simulate(file, options) => simulate_day(file, options)
+    :compare(file) => compare_controls(file)
   }
 }
 

@@ -38,3 +38,11 @@ test "a missing file or a wrong option exits with 2" with scenarios {
     expect run_command("simulate gym.json --control magic").exit_code == 2
   })
 }
+
+const compared: Str = embed "../test/expected/compare.txt"
+
+test "compare sets timers beside sensors" with scenarios {
+  with_gym(evening, () => {
+    expect run_command("compare gym.json") == CommandResult { stdout: compared }
+  })
+}
