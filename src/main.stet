@@ -3,6 +3,7 @@ import cli
 import io
 import system
 import ./comparison
+import ./curves
 import ./day
 import ./fans { Control }
 import ./gym_file { GymFile, Refusal }
@@ -16,6 +17,7 @@ type Command =
 
 data Simulate {
   control: Control?,  // what runs the fans, in place of the file's choice
+  csv: Bool,          // print every minute's air, sensor readings and fan stages
 }
 
 Command is cli.Cli
@@ -35,9 +37,14 @@ fn read_gym(file: cli.File, control: Control?) -> GymFile {
 
 fn simulate_day(file: cli.File, options: Simulate) -> Answer {
   (gym, schedule) = loading.load(read_gym(file, options.control))
+  outcome = day.run(gym, schedule)
   Answer {
-    text: report.describe_day(gym, schedule),
-    exit_code: if day.passes(gym, schedule) { 0 } else { over_limit },
+    text: if options.csv {
+      curves.to_csv(gym, outcome)
+    } else {
+      report.describe_day(gym, schedule)
+    },
+    exit_code: if outcome.is_within(gym.limit_ppm) { 0 } else { over_limit },
   }
 }
 

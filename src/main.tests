@@ -1,4 +1,5 @@
 // These tests run the real main on a simulated machine.
+import csv
 import server/scenarios { CommandResult, run_command }
 
 const evening: Str = embed "../examples/evening.json"
@@ -44,5 +45,21 @@ const compared: Str = embed "../test/expected/compare.txt"
 test "compare sets timers beside sensors" with scenarios {
   with_gym(evening, () => {
     expect run_command("compare gym.json") == CommandResult { stdout: compared }
+  })
+}
+
+test "the CSV shows that the air is far ahead of the sensor that starts the fan" with scenarios {
+  with_gym(evening, () => {
+    output = run_command("simulate gym.json --control sensors --csv").stdout
+    rows = csv.rows(output, ',')
+    expect rows.size == 1 + 330
+    expect rows[0].join(",")
+      == "time,Cycling ppm,Cycling sensor,Yoga ppm,Yoga sensor,Lobby ppm,"
+        + "Cycling fan stage,Yoga fan stage"
+    expect rows[1].join(",") == "16:00,420,420,420,420,420,0,0"
+    start = rows.find_where(row => row[6] == "1") else panic("the fan starts")
+    expect rows[start - 1][2].to_int() is some(reading) and reading < 900
+    expect rows[start][2].to_int() is some(reading) and reading >= 900
+    expect rows[start][1].to_int() is some(air) and air > 1300
   })
 }

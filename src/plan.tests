@@ -1,0 +1,45 @@
+import ./samples { Booking, Sketch }
+
+// A fixed class at 10:10 and a movable one at 10:50, each of 30 minutes, which only just pass.
+fn two_classes() -> Request {
+  sketch = Sketch {
+    door: 0,
+    limit: 2560,
+    bookings: [Booking { people: 4, is_fixed: true }, Booking { people: 4, gap: 10 }],
+  }
+
+  Request { gym: sketch.gym(), booked: sketch.schedule(), max_move: 15 }
+}
+
+fn is_adopted(change: fn(edit List<Class>)) -> Bool {
+  request = two_classes()
+  var plan = Plan.of(request, request.booked) else panic("the booking passes")
+  var proposal = request.booked
+  change(edit proposal.classes)
+  plan.adopt(proposal)
+}
+
+test "a plan may move a class a little, or cap one, even a fixed one" {
+  expect is_adopted(classes => classes[1].start += 15)
+  expect is_adopted(classes => classes[1].start -= 10)
+  expect is_adopted(classes => classes[0].people = 3)
+}
+
+test "a plan can't do anything else to a class" {
+  expect not is_adopted(classes => classes[0].start -= 1)
+  expect not is_adopted(classes => classes[1].start += 16)
+  expect not is_adopted(classes => classes[1].start -= 11)
+  expect not is_adopted(classes => classes[1].minutes -= 1)
+  expect not is_adopted(classes => classes[1].effort = :light)
+  expect not is_adopted(classes => classes.truncate(1))
+  expect not is_adopted(classes => {
+    classes[0].people = 0
+    classes[1].people = 5
+  })
+}
+
+test "a day that's over the limit isn't a plan" {
+  var request = two_classes()
+  request.gym.limit_ppm -= 1
+  expect Plan.of(request, request.booked) is none
+}
