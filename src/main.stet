@@ -2,25 +2,34 @@
 import cli
 import io
 import system
+import ./advice
 import ./comparison
 import ./curves
 import ./day
 import ./fans { Control }
 import ./gym_file { GymFile, Refusal }
 import ./loading
+import ./plan { Request }
+import ./planner
 import ./report
 
 // Follows exhaled carbon dioxide through a gym's studios.
 type Command =
   | simulate(file: cli.File, Simulate)  // show the air in each class and room
   | compare(file: cli.File)             // set timers beside sensor control
+  | suggest(file: cli.File, Suggest)    // find changes that keep the day within the limit
 
 data Simulate {
   control: Control?,  // what runs the fans, in place of the file's choice
   csv: Bool,          // print every minute's air, sensor readings and fan stages
 }
 
+data Suggest {
+  control: Control?,  // what runs the fans, in place of the file's choice
+}
+
 Command is cli.Cli
+Suggest is cli.Cli { control as "--control" }
 Simulate is cli.Cli { control as "--control" }
 
 const over_limit: u8 = 1
@@ -53,10 +62,17 @@ fn compare_controls(file: cli.File) -> Answer {
   Answer { text: comparison.describe(gym, schedule) }
 }
 
+fn suggest_changes(file: cli.File, options: Suggest) -> Answer {
+  (gym, booked) = loading.load(read_gym(file, options.control))
+  request = Request { gym, booked, max_move: 0 }
+  Answer { text: advice.describe(planner.suggest(request)) }
+}
+
 fn run(command: Command) -> Answer {
   match command {
     :simulate(file, options) => simulate_day(file, options)
     :compare(file) => compare_controls(file)
+    :suggest(file, options) => suggest_changes(file, options)
   }
 }
 

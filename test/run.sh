@@ -36,3 +36,6 @@ expect_text err 'no such file or folder'
 
 expect_exit 0 "$PROGRAM" --help
 expect_text out usage
+
+expect_exit 0 "$PROGRAM" suggest gym.json
+expect_text out 'Limit "Spin" at 09:00 to 4, down from 10.'

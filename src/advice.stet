@@ -1,0 +1,30 @@
+// Words a plan for the manager.
+import ./plan { Plan }
+import ./report
+
+pub fn describe(plan: Plan) -> Text {
+  gym = plan.request.gym
+  if plan.schedule == plan.request.booked {
+    return "Nothing needs to change.\n\n{report.describe_day(gym, plan.schedule)}"
+  }
+
+  changes = section("Attendance caps", cap_lines(plan))
+  "{changes}The whole day, rerun with these changes:\n{report.describe_day(gym, plan.schedule)}"
+}
+
+fn section(title: Str, lines: [Text]) -> Text {
+  if lines.is_empty() { return "" }
+  "{title}\n{lines.map(line => "  {line}\n").join("")}\n"
+}
+
+fn cap_lines(plan: Plan) -> List<Text> {
+  var lines = List<Text>()
+  for at, class in plan.schedule.classes {
+    booked = plan.request.booked.classes[at].people
+    if class.people == booked { continue }
+    remark = if class.people == 0 { ", so it can't run" } else { "" }
+    lines.push("Limit {class.label()} to {class.people}, down from {booked}{remark}.")
+  }
+
+  lines
+}

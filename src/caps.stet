@@ -1,0 +1,49 @@
+// Finds attendance caps.
+import ./day { Schedule }
+import ./plan { Plan, Request }
+import ./report
+import ./timetable { People }
+
+// Takes people out of whichever class has the worst air, until the day passes. That may take more
+// than it has to, so follow it with `restore_places`.
+pub fn cut_until_passing(request: Request, take draft: Schedule) -> Plan {
+  gym = request.gym
+  loop {
+    outcome = day.run(gym, draft)
+    if outcome.is_within(gym.limit_ppm) {
+      return Plan.of(request, draft) else panic("a draft's timetable is one that's allowed")
+    }
+
+    // The worst air is always in a room with people in it, since mixing only evens air out. Of two
+    // classes with the same peak, the later may just have inherited it.
+    ranks = draft.classes.map(class => {
+      peak = if class.people == 0 { 0 } else { report.peak_ppm(report.during(gym, outcome, class)) }
+      (peak, -class.start)
+    })
+
+    worst = ranks.find_max_by(rank => rank) else panic("an empty gym passes")
+    (peak, _) = ranks[worst]
+    people = draft.classes[worst].people
+
+    // Other classes may share the blame, so cut half of what would be needed if none did.
+    share = people * (peak - gym.limit_ppm) / (peak - gym.outdoor_ppm)
+    draft.classes[worst].people -= max(share / 2, 1)
+  }
+}
+
+pub fn with_people(take schedule: Schedule, at: Size, people: People) -> Schedule {
+  schedule.classes[at].people = people
+  schedule
+}
+
+// Offers each capped class one more place, and returns true if any could take it.
+pub fn restore_places(edit plan: Plan) -> Bool {
+  var has_changed = false
+  for at in 0..plan.schedule.classes.size {
+    people = plan.schedule.classes[at].people
+    if people == plan.request.booked.classes[at].people { continue }
+    if plan.adopt(with_people(plan.schedule, at, people + 1)) { has_changed = true }
+  }
+
+  has_changed
+}
