@@ -1,4 +1,5 @@
 // Words a plan for the manager.
+import ./clock
 import ./plan { Plan }
 import ./report
 
@@ -8,13 +9,25 @@ pub fn describe(plan: Plan) -> Text {
     return "Nothing needs to change.\n\n{report.describe_day(gym, plan.schedule)}"
   }
 
-  changes = section("Attendance caps", cap_lines(plan))
+  changes = section("Fan starts", fan_lines(plan)) + section("Attendance caps", cap_lines(plan))
   "{changes}The whole day, rerun with these changes:\n{report.describe_day(gym, plan.schedule)}"
 }
 
 fn section(title: Str, lines: [Text]) -> Text {
   if lines.is_empty() { return "" }
   "{title}\n{lines.map(line => "  {line}\n").join("")}\n"
+}
+
+fn fan_lines(plan: Plan) -> List<Text> {
+  var lines = List<Text>()
+  for at, fan in plan.request.gym.building.fans {
+    for run in plan.schedule.fan_starts[at][plan.request.booked.fan_starts[at].size..] {
+      span = "from {clock.show(run.from)} until {clock.show(run.until)}"
+      lines.push("Run \"{fan.name}\" in stage {run.stage} {span}.")
+    }
+  }
+
+  lines
 }
 
 fn cap_lines(plan: Plan) -> List<Text> {

@@ -83,3 +83,15 @@ pub fn Day.is_within(self, limit_ppm: Ppm) -> Bool {
 
 // Reruns the whole day, and returns true if no room is ever over the limit.
 pub fn passes(gym: Gym, schedule: Schedule) -> Bool { run(gym, schedule).is_within(gym.limit_ppm) }
+
+// How far a day is from passing: the amount over the limit, added up over every room and minute.
+pub fn excess(gym: Gym, schedule: Schedule) -> i128 {
+  var total = i128(0)
+  for samples in run(gym, schedule).rooms {
+    for sample in samples {
+      total += max(sample.peak - gym.limit_ppm * air.ppb_per_ppm, 0)
+    }
+  }
+
+  total
+}

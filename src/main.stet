@@ -10,7 +10,7 @@ import ./fans { Control }
 import ./gym_file { GymFile, Refusal }
 import ./loading
 import ./plan { Request }
-import ./planner
+import ./planner { Remedy }
 import ./report
 
 // Follows exhaled carbon dioxide through a gym's studios.
@@ -25,11 +25,12 @@ data Simulate {
 }
 
 data Suggest {
-  control: Control?,  // what runs the fans, in place of the file's choice
+  control: Control?,   // what runs the fans, in place of the file's choice
+  only: List<Remedy>,  // use only this remedy, and any others that are given this way
 }
 
 Command is cli.Cli
-Suggest is cli.Cli { control as "--control" }
+Suggest is cli.Cli { control as "--control", only as "--only" }
 Simulate is cli.Cli { control as "--control" }
 
 const over_limit: u8 = 1
@@ -65,7 +66,13 @@ fn compare_controls(file: cli.File) -> Answer {
 fn suggest_changes(file: cli.File, options: Suggest) -> Answer {
   (gym, booked) = loading.load(read_gym(file, options.control))
   request = Request { gym, booked, max_move: 0 }
-  Answer { text: advice.describe(planner.suggest(request)) }
+  remedies = if options.only.is_empty() { copy Remedy.all[..] } else { options.only }
+  found = planner.suggest(request, remedies) else {
+    text = "No plan was found that keeps the day within the limit without attendance caps.\n"
+    return Answer { text, exit_code: over_limit }
+  }
+
+  Answer { text: advice.describe(found) }
 }
 
 fn run(command: Command) -> Answer {

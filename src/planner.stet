@@ -1,9 +1,37 @@
-// Searches for a plan that passes, and that changes little.
+// Searches for a plan that passes, and that changes little. Running a fan bothers members the
+// least, and a cap the most.
 import ./caps
+import ./day { Schedule }
+import ./fan_starts
 import ./plan { Plan, Request }
 
-pub fn suggest(request: Request) -> Plan {
-  var best = caps.cut_until_passing(request, request.booked)
-  while caps.restore_places(edit best) {}
+pub type Remedy = fans | caps
+
+// Returns none if no plan was found. There always is one if caps may be used.
+pub fn suggest(request: Request, remedies: [Remedy]) -> Plan? {
+  from request
+
+  // Each draft goes further than the last, and is only chosen if that saves places.
+  var drafts: List<Schedule> = [request.booked]
+  if remedies.has(:fans) {
+    drafts.push(fan_starts.run_all_day(request.gym, request.booked))
+  }
+
+  drafts.dedup()
+
+  plans = drafts.filter_map(draft => complete(request, draft, remedies))
+  var best = try plans.min_by(plan => plan.places_lost())
+
+  // With sensors, any change can make room for another, so go on until there's none.
+  while caps.restore_places(edit best) or fan_starts.trim(edit best) {}
   best
+}
+
+fn complete(request: Request, draft: Schedule, remedies: [Remedy]) -> Plan? {
+  from request
+
+  if not remedies.has(:caps) { return Plan.of(request, draft) }
+  var plan = caps.cut_until_passing(request, draft)
+  while caps.restore_places(edit plan) {}
+  plan
 }

@@ -1,19 +1,24 @@
+import ./fans { Run }
 import ./samples { Booking, Sketch }
-import ./day
 
 fn Sketch.request(self) -> Request { Request { gym: @gym(), booked: @schedule(), max_move: 20 } }
 
+fn planned(request: Request, remedies: [Remedy] = Remedy.all) -> Schedule {
+  (suggest(request, remedies) else panic("there's a plan")).schedule
+}
+
 // This looks at the air itself, and not at what the planner thinks of it.
-fn worst_ppb(request: Request, schedule: day.Schedule) -> Int {
+fn worst_ppb(request: Request, schedule: Schedule) -> Int {
   day.run(request.gym, schedule).rooms.flat_map(samples => samples.map(sample => sample.peak)).max()
     else panic("a day has a minute")
 }
 
 test "the day passes with its caps, and fails with one more person in any capped class" (
   sketch: Sketch,
+  remedies: List<Remedy>,
 ) {
   request = sketch.request()
-  schedule = suggest(request).schedule
+  schedule = planned(request, remedies + [:caps])
   expect worst_ppb(request, schedule) <= sketch.limit * 1000
   for at, class in schedule.classes {
     if class.people == request.booked.classes[at].people { continue }
@@ -25,12 +30,12 @@ test "the day passes with its caps, and fails with one more person in any capped
 
 test "a day that already passes is left alone" (sketch: Sketch) {
   request = sketch.request()
-  if day.passes(request.gym, request.booked) { expect suggest(request).schedule == request.booked }
+  if day.passes(request.gym, request.booked) { expect planned(request) == request.booked }
 }
 
 fn suggested_caps(sketch: Sketch) -> List<Int> {
   request = sketch.request()
-  suggest(request).schedule.classes.map(class => Int(class.people))
+  planned(request, [:caps]).classes.map(class => Int(class.people))
 }
 
 test "a sealed room's cap is what its volume can hold" {
@@ -45,4 +50,44 @@ test "a gentle class keeps its places when the trouble is next door" {
   yoga = Booking { is_next_door: true, people: 4, effort: :light }
   places = suggested_caps(Sketch { fan: 0, bookings: [Booking { people: 25 }, yoga] })
   expect places[0] < 25 and places[1] == 4
+}
+
+test "other remedies never cost places, and only the allowed ones are used" (
+  sketch: Sketch,
+  remedies: List<Remedy>,
+) {
+  request = sketch.request()
+  found = suggest(request, remedies)
+  expect found is not none or not remedies.has(:caps)
+  some(plan) = found else return
+  expect plan.places_lost() <= (try suggest(request, [:caps])).places_lost()
+  expect remedies.has(:caps) or plan.places_lost() == 0
+  expect remedies.has(:fans) or plan.schedule.fan_starts == request.booked.fan_starts
+}
+
+test "a fan runs only around the classes that need it, in the lowest stage that will do" {
+  sketch = Sketch { door: 0, fan: 900, bookings: [Booking { people: 8 }, Booking { people: 8 }] }
+  var request = sketch.request()
+  request.booked.classes[1].start = 720
+  schedule = planned(request)
+  expect schedule.classes == request.booked.classes
+  runs = schedule.fan_starts[0]
+  expect runs.size == 2 and runs.all(run => run.stage == 1)
+  expect runs[0].from >= 610 and runs[1].from - runs[0].until >= 30
+}
+
+test "a fan is started ahead of a slow sensor" {
+  sketch = Sketch { control: :sensors, lag: 1800, bookings: [Booking {}] }
+  request = sketch.request()
+  schedule = planned(request)
+  sensor_start = 600 + try day.run(request.gym, request.booked).stages[0].find(1)
+  expect schedule.classes == request.booked.classes
+  expect schedule.fan_starts[0][0].from < sensor_start
+}
+
+test "the manager's own fan starts are kept, even if they aren't needed" (sketch: Sketch) {
+  var request = sketch.request()
+  own = Run { from: 600, until: 605, stage: 1 }
+  request.booked.fan_starts[0].push(own)
+  expect planned(request).fan_starts[0][0] == own
 }

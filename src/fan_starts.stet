@@ -1,0 +1,77 @@
+// Finds fan starts. It first runs each fan that helps for the whole day, and once there's a plan,
+// trims those runs down to what the plan needs. The manager's own starts come first in each fan's
+// list, and are left alone.
+import ./day { Gym, Schedule }
+import ./fans { Run }
+import ./plan { Plan }
+
+// A fan isn't stopped for less than this, so that a plan doesn't keep switching it on and off.
+const shortest_pause = 30
+
+// Each is tried in turn, so that a long run takes few reruns to shorten.
+const trims = [240, 60, 15, 5]
+
+// The top stage isn't always the best, since it may push stale air next door.
+pub fn run_all_day(gym: Gym, booked: Schedule) -> Schedule {
+  var best = booked, least = day.excess(gym, booked)
+  loop {
+    before = least
+    for at, fan in gym.building.fans {
+      for stage in 1..=fan.stages.size {
+        var trial = copy best
+        trial.fan_starts[at] =
+          booked.fan_starts[at] + [Run { from: gym.hours.opens, until: gym.hours.closes, stage }]
+        excess = day.excess(gym, trial)
+        if excess < least { (best, least) = (trial, excess) }
+      }
+    }
+
+    if least == before { return best }
+  }
+}
+
+// Returns true if any added run could be dropped, split, slowed or shortened.
+pub fn trim(edit plan: Plan) -> Bool {
+  var has_changed = false
+  for fan in 0..plan.schedule.fan_starts.size {
+    var at = plan.request.booked.fan_starts[fan].size
+    while plan.schedule.fan_starts[fan].get(at) is some(run) {
+      if adopt_first(edit plan, fan, at, lesser_versions(run)) {
+        has_changed = true
+      } else {
+        at += 1
+      }
+    }
+  }
+
+  has_changed
+}
+
+// Returns what could replace a run, with the greatest savings roughly first. Each one runs the fan
+// for less time or in a lower stage, so trimming always comes to an end.
+fn lesser_versions(run: Run) -> List<List<Run>> {
+  var versions: List<List<Run>> = [[]]
+  for stage in 1..run.stage { versions.push([Run { ..run, stage }]) }
+  for minutes in trims {
+    if minutes >= run.until - run.from { continue }
+    versions.push([Run { ..run, from: run.from + minutes }])
+    versions.push([Run { ..run, until: run.until - minutes }])
+  }
+
+  for pause in run.from + 15..run.until - shortest_pause by 15 {
+    versions.push([Run { ..run, until: pause }, Run { ..run, from: pause + shortest_pause }])
+  }
+
+  versions
+}
+
+fn adopt_first(edit plan: Plan, fan: Size, at: Size, versions: [List<Run>]) -> Bool {
+  for version in versions {
+    var proposal = plan.schedule
+    runs = plan.schedule.fan_starts[fan]
+    proposal.fan_starts[fan] = runs[..at] + version + runs[at + 1..]
+    if plan.adopt(proposal) { return true }
+  }
+
+  false
+}
