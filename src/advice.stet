@@ -9,7 +9,9 @@ pub fn describe(plan: Plan) -> Text {
     return "Nothing needs to change.\n\n{report.describe_day(gym, plan.schedule)}"
   }
 
-  changes = section("Fan starts", fan_lines(plan)) + section("Attendance caps", cap_lines(plan))
+  changes = section("Fan starts", fan_lines(plan))
+    + section("Breaks", move_lines(plan))
+    + section("Attendance caps", cap_lines(plan))
   "{changes}The whole day, rerun with these changes:\n{report.describe_day(gym, plan.schedule)}"
 }
 
@@ -25,6 +27,19 @@ fn fan_lines(plan: Plan) -> List<Text> {
       span = "from {clock.show(run.from)} until {clock.show(run.until)}"
       lines.push("Run \"{fan.name}\" in stage {run.stage} {span}.")
     }
+  }
+
+  lines
+}
+
+fn move_lines(plan: Plan) -> List<Text> {
+  var lines = List<Text>()
+  for at, class in plan.schedule.classes {
+    booked = plan.request.booked.classes[at]
+    if class.start == booked.start { continue }
+    direction = if class.start > booked.start { "later" } else { "earlier" }
+    distance = "{(class.start - booked.start).abs()} minutes {direction}"
+    lines.push("Move {booked.label()} to {clock.show(class.start)}, {distance}.")
   }
 
   lines

@@ -9,7 +9,7 @@ import ./day
 import ./fans { Control }
 import ./gym_file { GymFile, Refusal }
 import ./loading
-import ./plan { Request }
+import ./plan { MaxMove, Request }
 import ./planner { Remedy }
 import ./report
 
@@ -25,8 +25,9 @@ data Simulate {
 }
 
 data Suggest {
-  control: Control?,   // what runs the fans, in place of the file's choice
-  only: List<Remedy>,  // use only this remedy, and any others that are given this way
+  control: Control?,       // what runs the fans, in place of the file's choice
+  only: List<Remedy>,      // use only this remedy, and any others that are given this way
+  max_move: MaxMove = 30,  // move no class by more than N minutes
 }
 
 Command is cli.Cli
@@ -65,7 +66,7 @@ fn compare_controls(file: cli.File) -> Answer {
 
 fn suggest_changes(file: cli.File, options: Suggest) -> Answer {
   (gym, booked) = loading.load(read_gym(file, options.control))
-  request = Request { gym, booked, max_move: 0 }
+  request = Request { gym, booked, max_move: options.max_move }
   remedies = if options.only.is_empty() { copy Remedy.all[..] } else { options.only }
   found = planner.suggest(request, remedies) else {
     text = "No plan was found that keeps the day within the limit without attendance caps.\n"

@@ -63,3 +63,20 @@ test "the CSV shows that the air is far ahead of the sensor that starts the fan"
     expect rows[start][1].to_int() is some(air) and air > 1300
   })
 }
+
+const suggested: Str = embed "../test/expected/suggest.txt"
+
+test "suggest lists its changes, and the day that they give" with scenarios {
+  with_gym(evening, () => {
+    expect run_command("suggest gym.json") == CommandResult { stdout: suggested }
+    expect not run_command("suggest gym.json --max-move 0").stdout.contains("Breaks")
+  })
+}
+
+test "suggest exits with 1 if the allowed remedies aren't enough" with scenarios {
+  with_gym(evening, () => {
+    stdout = "No plan was found that keeps the day within the limit without attendance caps.\n"
+    expect run_command("suggest gym.json --only fans --only breaks")
+      == CommandResult { exit_code: 1, stdout }
+  })
+}

@@ -1,11 +1,12 @@
 // Searches for a plan that passes, and that changes little. Running a fan bothers members the
 // least, and a cap the most.
+import ./breaks
 import ./caps
 import ./day { Schedule }
 import ./fan_starts
 import ./plan { Plan, Request }
 
-pub type Remedy = fans | caps
+pub type Remedy = fans | breaks | caps
 
 // Returns none if no plan was found. There always is one if caps may be used.
 pub fn suggest(request: Request, remedies: [Remedy]) -> Plan? {
@@ -17,13 +18,16 @@ pub fn suggest(request: Request, remedies: [Remedy]) -> Plan? {
     drafts.push(fan_starts.run_all_day(request.gym, request.booked))
   }
 
+  if remedies.has(:breaks) { drafts.push(breaks.spread(request, drafts[drafts.size - 1])) }
   drafts.dedup()
 
   plans = drafts.filter_map(draft => complete(request, draft, remedies))
   var best = try plans.min_by(plan => plan.places_lost())
 
   // With sensors, any change can make room for another, so go on until there's none.
-  while caps.restore_places(edit best) or fan_starts.trim(edit best) {}
+  while caps.restore_places(edit best)
+    or breaks.undo_moves(edit best)
+    or fan_starts.trim(edit best) {}
   best
 }
 

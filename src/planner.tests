@@ -63,6 +63,10 @@ test "other remedies never cost places, and only the allowed ones are used" (
   expect plan.places_lost() <= (try suggest(request, [:caps])).places_lost()
   expect remedies.has(:caps) or plan.places_lost() == 0
   expect remedies.has(:fans) or plan.schedule.fan_starts == request.booked.fan_starts
+  for at, booked in request.booked.classes {
+    may_move = remedies.has(:breaks) and not booked.is_fixed
+    expect may_move or plan.schedule.classes[at].start == booked.start
+  }
 }
 
 test "a fan runs only around the classes that need it, in the lowest stage that will do" {
@@ -90,4 +94,40 @@ test "the manager's own fan starts are kept, even if they aren't needed" (sketch
   own = Run { from: 600, until: 605, stage: 1 }
   request.booked.fan_starts[0].push(own)
   expect planned(request).fan_starts[0][0] == own
+}
+
+// Either class passes by itself with the fan on, but the second needs the first's air to clear.
+fn back_to_back(is_first_fixed: Bool, is_second_fixed: Bool) -> Request {
+  bookings: List<Booking> = [
+    Booking { is_fixed: is_first_fixed },
+    Booking { is_fixed: is_second_fixed },
+  ]
+  var request = Sketch { door: 0, limit: 1950, bookings }.request()
+  request.booked.fan_starts[0].push(Run { from: 600, until: 750, stage: 1 })
+  for edit class in request.booked.classes { class.start += 20 }
+  request
+}
+
+fn starts(schedule: Schedule) -> List<Int> { schedule.classes.map(class => Int(class.start)) }
+
+test "the shortest break that will do is made, by moving whichever class isn't fixed" {
+  // At 3 air changes an hour, a class adds 1,398 ppm and keeps 22% of what it started with. That
+  // has to be under 680 ppm to fit the 1,550 that's allowed, which takes 14.4 minutes.
+  expect starts(planned(back_to_back(true, false), [:breaks])) == [630, 675]
+  expect starts(planned(back_to_back(false, true), [:breaks])) == [615, 660]
+}
+
+test "two fixed classes can only be capped" {
+  request = back_to_back(true, true)
+  expect suggest(request, [:breaks]) is none
+  schedule = planned(request, [:breaks, :caps])
+  expect starts(schedule) == [630, 660]
+
+  // The first class leaves 312 ppm in the second's peak, and so air for 8.86 people.
+  expect schedule.classes.map(class => Int(class.people)) == [10, 8]
+}
+
+test "a class isn't moved if a fan will do" {
+  request = back_to_back(false, false)
+  expect planned(request).classes == request.booked.classes
 }

@@ -1,0 +1,84 @@
+// Finds breaks between classes, by moving the ones that aren't fixed.
+import ./clock { Minute }
+import ./day { Schedule }
+import ./plan { Plan, Request }
+import ./timetable { Class }
+
+// Classes move by multiples of this many minutes.
+const grid = 5
+
+// Gives each class in turn the move that helps the air most, until no move helps.
+pub fn spread(request: Request, take draft: Schedule) -> Schedule {
+  var least = day.excess(request.gym, draft)
+  loop {
+    before = least
+    for at in 0..draft.classes.size {
+      classes = copy draft.classes
+
+      // Short moves come first, so that they win a tie.
+      for distance in grid..=2 * request.max_move by grid {
+        for minutes in [distance, -distance] {
+          if least == 0 { return draft }
+          moved = pushed(classes, at, minutes) else continue
+          if not request.allows(moved) { continue }
+          trial = Schedule { classes: moved, fan_starts: copy draft.fan_starts }
+          excess = day.excess(request.gym, trial)
+          if excess < least { (draft, least) = (trial, excess) }
+        }
+      }
+    }
+
+    if least == before { return draft }
+  }
+}
+
+// Moves a class, along with each one in its room that it would run into, so that their order stays
+// the same. Returns none if one would leave the day.
+fn pushed(classes: [Class], at: Size, minutes: Int) -> List<Class>? {
+  var moved = copy classes
+  mover = classes[at]
+  direction = minutes.sign()
+  ahead = List
+    .filled_by(classes.size, other => other)
+    .filter(
+      other => classes[other].room == mover.room
+        and (classes[other].start - mover.start).sign() == direction
+    )
+    .sorted_by(other => classes[other].start * direction)
+
+  moved[at].start = try Minute.of(mover.start + minutes)
+  var last = at
+  for next in ahead {
+    overlap = if direction > 0 {
+      moved[last].end() - moved[next].start
+    } else {
+      moved[next].end() - moved[last].start
+    }
+
+    if overlap <= 0 { break }
+    moved[next].start = try Minute.of(moved[next].start + overlap.round_up(grid) * direction)
+    last = next
+  }
+
+  moved
+}
+
+// Brings each moved class as near to its booked time as the plan can bear, and returns true if any
+// came nearer.
+pub fn undo_moves(edit plan: Plan) -> Bool {
+  var has_changed = false
+  for at in 0..plan.schedule.classes.size {
+    booked = plan.request.booked.classes[at].start
+    offset = plan.schedule.classes[at].start - booked
+    for distance in 0..offset.abs() by grid {
+      var proposal = plan.schedule
+      proposal.classes[at].start = booked + distance * offset.sign()
+      if plan.adopt(proposal) {
+        has_changed = true
+        break
+      }
+    }
+  }
+
+  has_changed
+}
