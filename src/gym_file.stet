@@ -4,6 +4,7 @@ import scan
 import ./air { Volume }
 import ./airflow { Rate }
 import ./clock { Minute }
+import ./day { Schedule }
 import ./fans { Control, LagSeconds, Ppm, Watts }
 import ./timetable { Effort, Length, People }
 
@@ -57,7 +58,7 @@ pub data Class {
   fixed: Bool = false,
 }
 
-pub GymFile is Json
+pub GymFile is Json { is_saved = true }
 
 // Why a file was refused, in words for the manager.
 pub data Refusal { message: Text }
@@ -70,3 +71,23 @@ pub fn parse(text: Str) -> GymFile {
     fail Refusal { message: "{place}{e}" }
   }
 }
+
+// Returns the file with this schedule in place of the one that was loaded from it.
+pub fn GymFile.with_schedule(take self, schedule: Schedule) -> GymFile {
+  require schedule.classes.size == @classes.size and schedule.fan_starts.size == @fans.size
+
+  for at, class in schedule.classes {
+    @classes[at].start = Time { minute: class.start }
+    @classes[at].people = class.people
+  }
+
+  for at, runs in schedule.fan_starts {
+    @fans[at].starts = runs.map(run => {
+      Run { from: Time { minute: run.from }, until: Time { minute: run.until }, stage: run.stage }
+    })
+  }
+
+  self
+}
+
+pub fn GymFile.to_text(self) -> Text { "{json.pretty(json.encode(self))}\n" }

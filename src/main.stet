@@ -28,6 +28,7 @@ data Suggest {
   control: Control?,       // what runs the fans, in place of the file's choice
   only: List<Remedy>,      // use only this remedy, and any others that are given this way
   max_move: MaxMove = 30,  // move no class by more than N minutes
+  out: cli.File?,          // save the gym with the changes made, to rerun or to edit
 }
 
 Command is cli.Cli
@@ -38,6 +39,7 @@ const over_limit: u8 = 1
 const refused: u8 = 2
 const output_lost: u8 = 3
 
+data OutputLost { message: Text }
 data Answer { text: Text, exit_code: u8 = 0 }
 
 fn read_gym(file: cli.File, control: Control?) -> GymFile {
@@ -65,7 +67,8 @@ fn compare_controls(file: cli.File) -> Answer {
 }
 
 fn suggest_changes(file: cli.File, options: Suggest) -> Answer {
-  (gym, booked) = loading.load(read_gym(file, options.control))
+  written = read_gym(file, options.control)
+  (gym, booked) = loading.load(written)
   request = Request { gym, booked, max_move: options.max_move }
   remedies = if options.only.is_empty() { copy Remedy.all[..] } else { options.only }
   found = planner.suggest(request, remedies) else {
@@ -73,7 +76,20 @@ fn suggest_changes(file: cli.File, options: Suggest) -> Answer {
     return Answer { text, exit_code: over_limit }
   }
 
+  if options.out is some(out) { save(written.with_schedule(found.schedule), out, file) }
   Answer { text: advice.describe(found) }
+}
+
+fn save(revised: GymFile, out: cli.File, original: cli.File) {
+  is_original = io.is_same_file(out.path(), original.path()) catch e {
+    fail Refusal { message: "{e}" }
+  }
+
+  if is_original {
+    fail Refusal { message: "--out would replace the gym's own file" }
+  }
+
+  io.save(out.path(), revised.to_text()) catch e { fail OutputLost { message: "{e}" } }
 }
 
 fn run(command: Command) -> Answer {
@@ -90,7 +106,13 @@ fn complain(exit_code: u8, message: Str) -> u8 {
 
 fn main() -> u8 {
   command = cli.read<Command>("freshair") catch e { return cli.report(e) }
-  answer = run(command) catch e { return complain(refused, e.message) }
+  answer = run(command) catch e {
+    return match e {
+      Refusal(refusal) => complain(refused, refusal.message)
+      OutputLost(lost) => complain(output_lost, "the plan wasn't saved: {lost.message}")
+    }
+  }
+
   io.with_stdout(print => print(answer.text)) catch e {
     return complain(output_lost, "the output is incomplete: {e}")
   }

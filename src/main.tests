@@ -80,3 +80,24 @@ test "suggest exits with 1 if the allowed remedies aren't enough" with scenarios
       == CommandResult { exit_code: 1, stdout }
   })
 }
+
+test "a saved plan reruns to the day that was promised, under the same control" with scenarios {
+  control = each("timers", "sensors")
+  with_gym(evening, () => {
+    promised = run_command("suggest gym.json --control {control} --out plan.json").stdout
+    rerun = run_command("simulate plan.json")
+    expect rerun.exit_code == 0 and rerun.stdout.starts_with("Fans on {control}")
+    expect promised.ends_with(rerun.stdout)
+    expect run_command("suggest plan.json").stdout == "Nothing needs to change.\n\n{rerun.stdout}"
+  })
+}
+
+test "the gym's own file is never replaced, and a save that fails is reported" with scenarios {
+  with_gym(evening, () => {
+    stderr = "freshair: --out would replace the gym's own file\n"
+    expect run_command("suggest gym.json --only caps --out ./gym.json")
+      == CommandResult { exit_code: 2, stderr }
+    expect scenarios.read_file("gym.json") == evening
+    expect run_command("suggest gym.json --only caps --out nowhere/plan.json").exit_code == 3
+  })
+}
