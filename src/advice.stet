@@ -1,4 +1,5 @@
 // Words a plan for the manager.
+import ./caps
 import ./clock
 import ./plan { Plan }
 import ./report
@@ -52,6 +53,11 @@ fn cap_lines(plan: Plan) -> List<Text> {
     if class.people == booked { continue }
     remark = if class.people == 0 { ", so it can't run" } else { "" }
     lines.push("Limit {class.label()} to {class.people}, down from {booked}{remark}.")
+    if caps.failing_turnout(plan, at) is some(people) {
+      lines.push(
+        "  Careful: with a turnout of {people}, the fans react differently and the day fails."
+      )
+    }
   }
 
   lines

@@ -47,3 +47,16 @@ pub fn restore_places(edit plan: Plan) -> Bool {
 
   has_changed
 }
+
+// With sensors, a smaller class can trip a fan later or not at all, and so leave worse air. Returns
+// the largest turnout below a class's cap that fails, when the other classes are full.
+pub fn failing_turnout(plan: Plan, at: Size) -> People? {
+  if plan.request.gym.control is :timers { return none }
+  for people in reverse 0..plan.schedule.classes[at].people {
+    if not day.passes(plan.request.gym, with_people(copy plan.schedule, at, people)) {
+      return people
+    }
+  }
+
+  none
+}

@@ -1,0 +1,70 @@
+#!/usr/bin/env python3
+"""Runs each command on a large club, and on the ends of every range. Prints how long each takes."""
+import json
+import os
+import subprocess
+import time
+
+
+def both_ways(a, b, rate):
+    return [{"from": a, "to": b, "m3_per_hour": rate}, {"from": b, "to": a, "m3_per_hour": rate}]
+
+
+def clock(minute):
+    return f"{minute // 60}:{minute % 60:02}"
+
+
+def large_club(room_count=8, classes_per_room=8):
+    """A row of studios that are open for 17 hours, with a rush in the morning and the evening."""
+    names = [f"Studio {n}" for n in range(room_count)]
+    starts = [420 + 50 * n if n < 3 else 840 + 50 * n for n in range(classes_per_room)]
+    return {
+        "opens": "6:00", "closes": "23:00", "limit_ppm": 1500,
+        "rooms": [{"name": name, "volume_m3": 200 + 30 * n, "sensor_lag_seconds": 300}
+                  for n, name in enumerate(names)],
+        "doors": [{"between": pair, "m3_per_hour": 150} for pair in zip(names, names[1:])],
+        "fans": [{"name": name, "sensors": [name], "stages": [
+            {"watts": 200, "on_ppm": 900, "off_ppm": 700, "ducts": both_ways("outside", name, 700)},
+            {"watts": 600, "on_ppm": 1200, "off_ppm": 950, "ducts": both_ways("outside", name, 1500)},
+        ]} for name in names],
+        "classes": [{"name": f"Class {n}.{k}", "room": name, "start": clock(start), "minutes": 45,
+                     "people": 12 + (5 * n + 7 * k) % 14, "fixed": (n + k) % 4 == 0,
+                     "effort": ["light", "moderate", "hard"][(n + k) % 3]}
+                    for n, name in enumerate(names) for k, start in enumerate(starts)],
+    }
+
+
+def extremes():
+    """The most people, all day, in the smallest sealed room and in the largest and windiest."""
+    return {
+        "opens": "0:00", "closes": "24:00", "outdoor_ppm": 0, "limit_ppm": 1000000,
+        "rooms": [{"name": "Cupboard", "volume_m3": 1, "sensor_lag_seconds": 3600},
+                  {"name": "Hangar", "volume_m3": 1000000}],
+        "fans": [{"name": "Gale", "sensors": ["Cupboard"], "stages": [
+            {"watts": 1000000, "on_ppm": 1000000, "off_ppm": 0,
+             "ducts": both_ways("outside", "Hangar", 1000000)}]}],
+        "classes": [{"name": "Crush", "room": room, "start": "0:00", "minutes": 1440,
+                     "people": 1000, "effort": "all_out"} for room in ["Cupboard", "Hangar"]],
+    }
+
+
+def run(arguments, exit_code):
+    began = time.monotonic()
+    result = subprocess.run([os.environ["PROGRAM"], *arguments.split()], capture_output=True)
+    assert result.returncode == exit_code, (arguments, result.returncode, result.stderr)
+    print(f"{time.monotonic() - began:5.1f} s  {arguments}")
+
+
+for gym in [large_club(), extremes()]:
+    with open("gym.json", "w") as file:
+        json.dump(gym, file)
+    run("simulate gym.json", 1)
+    run("simulate gym.json --csv", 1)
+    run("compare gym.json", 0)
+    for control in ["timers", "sensors"]:
+        run(f"suggest gym.json --control {control} --out plan.json", 0)
+        run("simulate plan.json", 0)
+        with open("plan.json") as file:
+            for booked, planned in zip(gym["classes"], json.load(file)["classes"], strict=True):
+                assert isinstance(planned["people"], int) and planned["people"] <= booked["people"]
+                assert not booked.get("fixed") or planned["start"] == booked["start"].zfill(5)
