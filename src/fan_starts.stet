@@ -8,8 +8,9 @@ import ./plan { Plan }
 // A fan isn't stopped for less than this, so that a plan doesn't keep switching it on and off.
 const shortest_pause = 30
 
-// Each is tried in turn, so that a long run takes few reruns to shorten.
-const trims = [240, 60, 15, 5]
+// Every fan gives up long stretches before any gives up short ones. Otherwise five minutes off
+// during a class could use up the air that would have spared hours in an empty room.
+const stretches = [240, 120, 60, 30, 15, 5]
 
 // The top stage isn't always the best, since it may push stale air next door.
 pub fn run_all_day(gym: Gym, booked: Schedule) -> Schedule {
@@ -33,13 +34,15 @@ pub fn run_all_day(gym: Gym, booked: Schedule) -> Schedule {
 // Returns true if any added run could be dropped, split, slowed or shortened.
 pub fn trim(edit plan: Plan) -> Bool {
   var has_changed = false
-  for fan in 0..plan.schedule.fan_starts.size {
-    var at = plan.request.booked.fan_starts[fan].size
-    while plan.schedule.fan_starts[fan].get(at) is some(run) {
-      if adopt_first(edit plan, fan, at, lesser_versions(run)) {
-        has_changed = true
-      } else {
-        at += 1
+  for minutes in stretches {
+    for fan in 0..plan.schedule.fan_starts.size {
+      var at = plan.request.booked.fan_starts[fan].size
+      while plan.schedule.fan_starts[fan].get(at) is some(run) {
+        if adopt_first(edit plan, fan, at, lesser_versions(run, minutes)) {
+          has_changed = true
+        } else {
+          at += 1
+        }
       }
     }
   }
@@ -47,19 +50,21 @@ pub fn trim(edit plan: Plan) -> Bool {
   has_changed
 }
 
-// Returns what could replace a run, with the greatest savings roughly first. Each one runs the fan
-// for less time or in a lower stage, so trimming always comes to an end.
-fn lesser_versions(run: Run) -> List<List<Run>> {
+// Returns what could replace a run, mostly by leaving out a stretch of this many minutes. Each one
+// runs the fan for less time or in a lower stage, so trimming always comes to an end.
+fn lesser_versions(run: Run, minutes: Int) -> List<List<Run>> {
   var versions: List<List<Run>> = [[]]
-  for stage in 1..run.stage { versions.push([Run { ..run, stage }]) }
-  for minutes in trims {
-    if minutes >= run.until - run.from { continue }
+  if minutes < run.until - run.from {
     versions.push([Run { ..run, from: run.from + minutes }])
     versions.push([Run { ..run, until: run.until - minutes }])
   }
 
-  for pause in run.from + 15..run.until - shortest_pause by 15 {
-    versions.push([Run { ..run, until: pause }, Run { ..run, from: pause + shortest_pause }])
+  if minutes >= shortest_pause {
+    for pause in run.from + 15..run.until - minutes by 15 {
+      versions.push([Run { ..run, until: pause }, Run { ..run, from: pause + minutes }])
+    }
+  } else {
+    for stage in 1..run.stage { versions.push([Run { ..run, stage }]) }
   }
 
   versions

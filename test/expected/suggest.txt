@@ -1,6 +1,6 @@
 Fan starts
-  Run "Cycling fan" in stage 2 from 17:20 until 19:25.
-  Run "Yoga fan" in stage 1 from 17:25 until 18:30.
+  Run "Cycling fan" in stage 2 from 17:05 until 19:25.
+  Run "Yoga fan" in stage 1 from 17:30 until 18:30.
 
 Breaks
   Move "Stretch" at 17:30 to 17:15, 15 minutes earlier.
@@ -13,15 +13,15 @@ The whole day, rerun with these changes:
 Fans on timers. Levels are ppm of CO2, and the limit is 1500.
 
 Class       Room     Time         People  At start  Peak  Alone  Air
-Early spin  Cycling  17:00-17:45      14       420  1473   1469  ok
-Stretch     Yoga     17:15-18:00      10       520  1080    787  ok
-Power spin  Cycling  17:50-18:35      17       973  1500   1470  ok
+Early spin  Cycling  17:00-17:45      14       420  1329   1290  ok
+Stretch     Yoga     17:15-18:00      10       535  1084    793  ok
+Power spin  Cycling  17:50-18:35      17       967  1500   1470  ok
 Late spin   Cycling  18:40-19:25      16      1056  1490   1409  ok
 Slow flow   Yoga     19:00-20:00      16      1043  1357   1098  ok
 
 Room     Peak  At     Min over  From 16:00, 10 min a bar (! is over)
-Cycling  1500  18:34         0  ▁▁▁▁▁▁▅▇▇▇▆▇▇▇▇▇▆▇▇▇▇▆▄▃▃▃▃▃▃▂▂▂▂
+Cycling  1500  18:34         0  ▁▁▁▁▁▁▄▆▆▆▆▇▇▇▇▇▆▇▇▇▇▆▄▃▃▃▃▃▃▂▂▂▂
 Yoga     1357  19:32         0  ▁▁▁▁▁▁▁▂▄▄▅▅▅▄▄▄▄▅▆▆▇▇▆▆▆▄▃▂▂▂▂▂▂
-Lobby     660  19:38         0  ▁▁▁▁▁▁▁▁▁▁▁▁▁▂▂▂▂▂▂▂▂▂▂▂▂▂▂▂▂▂▁▁▁
+Lobby     660  19:39         0  ▁▁▁▁▁▁▁▁▁▁▁▁▁▂▂▂▂▂▂▂▂▂▂▂▂▂▂▂▂▂▁▁▁
 
 Every room stays within the limit.
