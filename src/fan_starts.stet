@@ -3,7 +3,7 @@
 // list, and are left alone.
 import ./day { Gym, Schedule }
 import ./fans { Run }
-import ./plan { Plan }
+import ./plan { Plan, Request }
 
 // A fan isn't stopped for less than this, so that a plan doesn't keep switching it on and off.
 const shortest_pause = 30
@@ -72,10 +72,30 @@ fn lesser_versions(run: Run, minutes: Int) -> List<List<Run>> {
 
 fn adopt_first(edit plan: Plan, fan: Size, at: Size, versions: [List<Run>]) -> Bool {
   for version in versions {
-    var proposal = plan.schedule
     runs = plan.schedule.fan_starts[fan]
+    if leaves_cap_to_sensor(plan, fan, runs[at], version) { continue }
+    var proposal = plan.schedule
     proposal.fan_starts[fan] = runs[..at] + version + runs[at + 1..]
     if plan.adopt(proposal) { return true }
+  }
+
+  false
+}
+
+// A cap that counts on a sensor tripping in time tends to fail when fewer people come. So a fan
+// isn't trimmed during a capped class that its sensors watch.
+fn leaves_cap_to_sensor(plan: Plan, fan: Size, run: Run, version: [Run]) -> Bool {
+  Request { gym, booked, .. } = plan.request
+  if gym.control is :timers { return false }
+  some(controller) = gym.building.fans[fan].controller else return false
+  for at, class in plan.schedule.classes {
+    if class.people == booked.classes[at].people or not controller.rooms.has(class.room) {
+      continue
+    }
+
+    for minute in max(class.start, run.from)..min(class.end(), run.until) {
+      if fans.timed_stage(version, minute) < run.stage { return true }
+    }
   }
 
   false

@@ -131,3 +131,10 @@ test "a class isn't moved if a fan will do" {
   request = back_to_back(false, false)
   expect planned(request).classes == request.booked.classes
 }
+
+test "a capped class isn't left to a sensor" {
+  sketch = Sketch { control: :sensors, lag: 0, bookings: [Booking { people: 25 }] }
+  schedule = planned(sketch.request(), [:fans, :caps])
+  expect schedule.classes[0].people < 25
+  expect schedule.fan_starts[0].any(run => run.from <= 610 and run.until >= 640 and run.stage == 2)
+}
