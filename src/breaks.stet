@@ -66,6 +66,9 @@ fn pushed(classes: [Class], at: Size, minutes: Int) -> List<Class>? {
 // Brings each moved class as near to its booked time as the plan can bear, and returns true if any
 // came nearer.
 pub fn undo_moves(edit plan: Plan) -> Bool {
+  claim plan.request == (old plan).request
+  claim result or plan.schedule == (old plan).schedule
+
   var has_changed = false
   for at in 0..plan.schedule.classes.size {
     booked = plan.request.booked.classes[at].start

@@ -2,11 +2,13 @@
 import ./day { Schedule }
 import ./plan { Plan, Request }
 import ./report
-import ./timetable { People }
+import ./timetable { Class, People }
 
 // Takes people out of whichever class has the worst air, until the day passes. That may take more
 // than it has to, so follow it with `restore_places`.
 pub fn cut_until_passing(request: Request, take draft: Schedule) -> Plan {
+  claim result.request == request
+
   gym = request.gym
   loop {
     outcome = day.run(gym, draft)
@@ -32,17 +34,47 @@ pub fn cut_until_passing(request: Request, take draft: Schedule) -> Plan {
 }
 
 pub fn with_people(take schedule: Schedule, at: Size, people: People) -> Schedule {
+  claim result.fan_starts == (old schedule).fan_starts
+  claim result.classes.size == (old schedule).classes.size
+  claim every other, class in (old schedule).classes {
+    result.classes[other] == if other == at { Class { ..class, people } } else { class }
+  }
+
   schedule.classes[at].people = people
   schedule
 }
 
+// One more person in any capped class would put the day over the limit.
+pub spec fn has_no_spare_place(plan: Plan) -> Bool {
+  every at in 0..plan.schedule.classes.size { is_full(plan, at) }
+}
+
+spec fn is_full(plan: Plan, at: Int) -> Bool {
+  people = plan.schedule.classes[at].people
+  people == plan.request.booked.classes[at].people
+    or not day.passes(plan.request.gym, with_people(plan.schedule, at, people + 1))
+}
+
 // Offers each capped class one more place, and returns true if any could take it.
 pub fn restore_places(edit plan: Plan) -> Bool {
+  claim plan.request == (old plan).request
+  claim if not result {
+    plan.schedule == (old plan).schedule and has_no_spare_place(plan)
+  }
+
   var has_changed = false
   for at in 0..plan.schedule.classes.size {
+    invariant if not has_changed { identical(plan, old plan) }
+    invariant if not has_changed {
+      every done in 0..at { is_full(old plan, done) }
+    }
+
     people = plan.schedule.classes[at].people
     if people == plan.request.booked.classes[at].people { continue }
-    if plan.adopt(with_people(plan.schedule, at, people + 1)) { has_changed = true }
+    fuller = with_people(plan.schedule, at, people + 1)
+    prove timetable.is_runnable(fuller.classes, plan.request.gym.hours)
+    prove plan.request.allows(fuller.classes)
+    if plan.adopt(fuller) { has_changed = true }
   }
 
   has_changed

@@ -33,6 +33,9 @@ pub fn run_all_day(gym: Gym, booked: Schedule) -> Schedule {
 
 // Returns true if any added run could be dropped, split, slowed or shortened.
 pub fn trim(edit plan: Plan) -> Bool {
+  claim plan.request == (old plan).request
+  claim result or plan.schedule == (old plan).schedule
+
   var has_changed = false
   for minutes in stretches {
     for fan in 0..plan.schedule.fan_starts.size {

@@ -12,6 +12,10 @@ pub type Remedy = fans | breaks | caps
 pub fn suggest(request: Request, remedies: [Remedy]) -> Plan? {
   from request
 
+  claim if remedies.has(:caps) { result is not none }
+  claim if result is some(plan) { plan.request == request }
+  claim if result is some(plan) { caps.has_no_spare_place(plan) }
+
   // Each draft goes further than the last, and is only chosen if that saves places.
   var drafts: List<Schedule> = [request.booked]
   if remedies.has(:fans) {
@@ -33,6 +37,9 @@ pub fn suggest(request: Request, remedies: [Remedy]) -> Plan? {
 
 fn complete(request: Request, draft: Schedule, remedies: [Remedy]) -> Plan? {
   from request
+
+  claim if remedies.has(:caps) { result is not none }
+  claim if result is some(plan) { plan.request == request }
 
   if not remedies.has(:caps) { return Plan.of(request, draft) }
   var plan = caps.cut_until_passing(request, draft)
