@@ -72,7 +72,6 @@ pub fn restore_places(edit plan: Plan) -> Bool {
     people = plan.schedule.classes[at].people
     if people == plan.request.booked.classes[at].people { continue }
     fuller = with_people(plan.schedule, at, people + 1)
-    prove timetable.is_runnable(fuller.classes, plan.request.gym.hours)
     prove plan.request.allows(fuller.classes)
     if plan.adopt(fuller) { has_changed = true }
   }
