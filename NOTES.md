@@ -5,7 +5,10 @@
 - **Where and when does the air limit apply?** In every room, at every moment from opening to
   closing, and to the air itself, not to what a lagging sensor reads. Exactly at the limit passes.
 - **Does a cap have to pass at every smaller turnout too?** The spec only asks for a rerun at the
-  cap. With sensors, fewer people can trip a fan later and so leave worse air.
+  cap. With sensors, fewer people can trip a fan later and so leave worse air. For now the cap
+  stands, with a warning. Only one capped class at a time is tried at smaller turnouts.
+- **Who should bear a cap?** For now, the class with the worst air. In a room that's hardly
+  ventilated, that falls mostly on the last class, and it needn't give the highest total attendance.
 
 ## Rules that must always hold
 1. A cap is a whole number, and if I follow the whole plan, the whole day stays within my limit.
@@ -14,5 +17,19 @@
 4. A plan is one that I can run: no room is double-booked, and no class is dropped, shortened,
    enlarged, or pushed outside opening hours.
 5. Carbon dioxide is never made up or lost: what's exhaled is in a room, or has gone outside.
-6. A fan on sensor control follows what the lagging sensor reads, and not the air itself.
+6. Under sensor control, a fan reacts to what the lagging sensor reads, and not to the air itself.
 7. Nobody is turned away from a class that has air for one more.
+
+## Other rules
+- The air moves in steps of 5 seconds, so a room whose air can be replaced faster is refused.
+- Fans choose their stages once a minute. A fan with no sensors keeps its timer under sensor control.
+- Where timer runs, starts or the sensors ask for different stages, the highest wins.
+- A higher stage needs a higher `on_ppm`, and an `off_ppm` that's no lower.
+- A minute is over the limit if any moment of it is. Levels are shown rounded up.
+- Volumes, flows, watts and ppm go up to a million, a class up to 1,000 people, and a lag to an hour.
+- Unknown fields, overlapping classes in a room, and two rooms or fans with one name are refused.
+- Classes move in steps of 5 minutes, earlier or later, and stay in their rooms. Instructors aren't
+  known, so mark a class as fixed if its instructor can't move.
+- A suggested fan start only adds to the timer and the manager's own starts, and pauses for at least
+  30 minutes. Under sensor control it isn't trimmed during a capped class that the fan's sensors watch.
+- `--out` records the control that was used, and never replaces the gym's own file.
