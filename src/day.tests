@@ -83,6 +83,14 @@ test "a slower sensor starts the fan later" {
   expect first_minutes == [15, 19, 24]
 }
 
+test "a sensor trails steadily rising air by its lag, even one as short as a step" {
+  // The air rises by 7 ppm a second.
+  spin = Booking { minutes: 5, people: 7, effort: :all_out }
+  lag = each(0, 3, 5, 10)
+  sample = Sketch { studio: 40, door: 0, lag, bookings: [spin] }.run().rooms[0][14]
+  expect (sample.first - sample.reading - 7000 * lag).abs() < 10
+}
+
 test "a fan start applies under either control" {
   sketch = Sketch { control: each(Control.all) }
   start = Run { from: 605, until: 607, stage: 2 }

@@ -83,6 +83,7 @@ pub fn next_reading(reading: Int, level: Int, lag: LagSeconds) -> Int {
   // The reading moves toward the air, and never past it.
   claim min(reading, level) <= result <= max(reading, level)
 
-  if lag <= air.step_seconds { return level }
-  reading + (level - reading) * air.step_seconds / lag
+  // `level` is from the end of the step, so dividing by the lag alone would make it a step too
+  // quick.
+  reading + (level - reading) * air.step_seconds / (lag + air.step_seconds)
 }

@@ -17,6 +17,6 @@ test "a stage holds between its two thresholds" {
 test "a sensor shows 63% of a jump after its lag" {
   var reading = 0
   for _ in 0..300 / air.step_seconds { reading = next_reading(reading, 1_000_000, 300) }
-  expect 630_000 < reading < 640_000
+  expect 625_000 < reading < 635_000
   expect next_reading(0, 1_000_000, 0) == 1_000_000
 }
