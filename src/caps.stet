@@ -82,6 +82,20 @@ pub fn restore_places(edit plan: Plan) -> Bool {
 // With sensors, a smaller class can trip a fan later or not at all, and so leave worse air. Returns
 // the largest turnout below a class's cap that fails, when the other classes are full.
 pub fn failing_turnout(plan: Plan, at: Size) -> People? {
+  // A turnout that's named does fail.
+  claim if result is some(turnout) {
+    turnout < plan.schedule.classes[at].people
+      and not day.passes(plan.request.gym, with_people(plan.schedule, at, turnout))
+  }
+
+  // With sensors, every larger one passes, and so does every turnout if none is named.
+  claim if plan.request.gym.control is :sensors {
+    every turnout in 0..plan.schedule.classes[at].people {
+      (result is some(named) and turnout <= named)
+        or day.passes(plan.request.gym, with_people(plan.schedule, at, turnout))
+    }
+  }
+
   if plan.request.gym.control is :timers { return none }
   for people in reverse 0..plan.schedule.classes[at].people {
     if not day.passes(plan.request.gym, with_people(copy plan.schedule, at, people)) {

@@ -28,3 +28,17 @@ test "with sensors, a turnout that's too small to start the fan is found" {
   request = Request { gym: sketch.gym(), booked: sketch.schedule(), max_move: 0 }
   expect failing_turnout(try Plan.of(request, request.booked), 0) == 1
 }
+
+test "of several turnouts that fail, the largest is named" {
+  // Each resting person adds 45 ppm, so it takes ten to start the fan in time to clear the studio.
+  // One or none leave little enough that it needn't.
+  first = Booking { people: 12, effort: :resting }
+  bookings: List<Booking> = [first, Booking { people: 10, gap: 15, minutes: 10 }]
+  sketch = Sketch { door: 0, control: :sensors, limit: 1300, bookings }
+  request = Request { gym: sketch.gym(), booked: sketch.schedule(), max_move: 0 }
+  failing = List
+    .filled_by(12, people => people)
+    .filter(people => not day.passes(request.gym, with_people(request.booked, 0, people)))
+  expect failing == [2, 3, 4, 5, 6, 7, 8, 9]
+  expect failing_turnout(try Plan.of(request, request.booked), 0) == 9
+}

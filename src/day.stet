@@ -66,6 +66,13 @@ pub fn run(gym: Gym, schedule: Schedule) -> Day {
 
 // A fan with no sensor stays on its timer under sensor control.
 fn chosen_stage(fan: Fan, control: Control, sensed: Size, starts: [Run], minute: Minute) -> Size {
+  // Starts always apply. Otherwise a fan obeys its sensors or its timer, and never both.
+  claim result == match (control, fan.controller) {
+    (:sensors, some(_)) => max(sensed, fans.timed_stage(starts, minute))
+    (:sensors, none) | (:timers, _) =>
+      max(fans.timed_stage(fan.timer, minute), fans.timed_stage(starts, minute))
+  }
+
   follows_sensor = control is :sensors and fan.controller is not none
   usual = if follows_sensor { sensed } else { fans.timed_stage(fan.timer, minute) }
   max(usual, fans.timed_stage(starts, minute))

@@ -98,6 +98,15 @@ test "a fan start applies under either control" {
   expect day.stages[0][4..8] == [0, 2, 2, 0]
 }
 
+test "a fan with no sensors keeps its timer under sensor control" {
+  sketch = Sketch { control: :sensors, has_timer: true, bookings: [Booking {}] }
+  var gym = sketch.gym()
+  unsensed = Fan { ..gym.building.fans[0], controller: none }
+  gym.building = Building.new(gym.building.rooms, gym.building.constant_flows, [unsensed])
+  expect run(gym, sketch.schedule()).stages[0]
+    == List.filled_by(150, elapsed => if 30 <= elapsed < 90 { 1 } else { 0 })
+}
+
 test "exactly at the limit passes, even in the day's last step" {
   // Ten people exhale 540 liters in half an hour, which is 2,700 ppm of a sealed studio.
   sketch = Sketch { door: 0, bookings: [Booking {}] }

@@ -10,7 +10,7 @@ pub type LagSeconds = Int where 0 <= it <= 3600
 pub type Control = timers | sensors
 
 // A stage switches on when the reading reaches `on_ppm`, and stays on until it falls to `off_ppm`.
-pub data Thresholds { on_ppm: Ppm, off_ppm: Ppm }
+pub data Thresholds { on_ppm: Ppm, off_ppm: Ppm } where off_ppm < on_ppm
 
 // `flows` is all the air that the fan moves in this stage, and isn't added to a lower stage's.
 pub data Stage { flows: List<Flow>, watts: Watts }
@@ -47,12 +47,45 @@ pub fn timed_stage(runs: [Run], minute: Int) -> Size {
   stage
 }
 
+// One sensor is enough to start a stage, and to hold it once it's on. Sensors show whole ppm.
+pub spec fn is_called_for(
+  controller: Controller,
+  stage: Int,
+  current: Int,
+  readings: [Int],
+) -> Bool {
+  some(band) = controller.thresholds.get(stage - 1) else return false
+  any room in controller.rooms {
+    readings.get(room) is some(ppb)
+      and (ppb / 1000 >= band.on_ppm or (stage <= current and ppb / 1000 > band.off_ppm))
+  }
+}
+
 // Returns the stage that the fan's sensors call for. `readings` has each room's, in parts per
 // billion.
 pub fn Fan.sensed_stage(self, current: Size, readings: [Int]) -> Size {
+  claim if @controller is none { result == 0 }
+
+  // The fan is in the highest stage that any of its sensors calls for.
+  claim if @controller is some(controller) {
+    (result == 0 or is_called_for(controller, result, current, readings))
+      and every higher in result + 1..controller.thresholds.size + 1 {
+        not is_called_for(controller, higher, current, readings)
+      }
+  }
+
   some(controller) = @controller else return 0
   var highest = 0
-  for room in controller.rooms { highest = max(highest, readings[room]) }
+  for at, room in controller.rooms {
+    invariant highest >= 0 and every seen in controller.rooms[..at] {
+      readings.get(seen) is some(ppb) and ppb <= highest
+    }
+
+    invariant highest == 0 or any seen in controller.rooms { readings.get(seen) == highest }
+
+    highest = max(highest, readings[room])
+  }
+
   stage_for_reading(controller.thresholds, current, highest / air.ppb_per_ppm)
 }
 
@@ -69,6 +102,13 @@ fn stage_for_reading(thresholds: [Thresholds], current: Size, reading_ppm: Int) 
   claim if result > current { reading_ppm >= thresholds[result - 1].on_ppm }
   claim if result < current <= thresholds.size { reading_ppm <= thresholds[current - 1].off_ppm }
 
+  // A stage is held for just as long as the reading is above its `off_ppm`.
+  claim every at, stage in thresholds {
+    if at < current and reading_ppm > stage.off_ppm { result > at }
+  }
+
+  claim if result > 0 { reading_ppm > thresholds[result - 1].off_ppm }
+
   var chosen: Size = 0
   for at, stage in thresholds {
     is_held = at < current and reading_ppm > stage.off_ppm
@@ -82,6 +122,13 @@ fn stage_for_reading(thresholds: [Thresholds], current: Size, reading_ppm: Int) 
 pub fn next_reading(reading: Int, level: Int, lag: LagSeconds) -> Int {
   // The reading moves toward the air, and never past it.
   claim min(reading, level) <= result <= max(reading, level)
+
+  // A sensor with a lag never catches up in one step, and none ignores a gap of 1 ppm.
+  claim (result == level) == (lag == 0 or reading == level)
+  claim if (level - reading).abs() >= 1000 { result != reading }
+
+  // What's left of the gap is `lag` parts in `lag + 5`, to within a part per billion.
+  claim ((level - result) * (lag + 5) - (level - reading) * lag).abs() < lag + 5
 
   // `level` is from the end of the step, so dividing by the lag alone would make it a step too
   // quick.

@@ -14,6 +14,24 @@ test "a stage holds between its two thresholds" {
   expect stages == [0, 1, 1, 2, 2, 1, 1, 0, 0, 2, 1]
 }
 
+test "a fan follows the highest of its sensors, wherever that's listed, and no other room's" {
+  thresholds: List<Thresholds> = [Thresholds { on_ppm: 800, off_ppm: 600 }]
+  fan = Fan {
+    name: "Roof",
+    stages: [Stage { flows: [], watts: 0 }],
+    timer: [],
+    controller: Controller { rooms: [2, 0, 3], thresholds },
+  }
+
+  room = each(0..4)
+  expected = if room == 1 { 0 } else { 1 }
+  var readings = [400_000; 4]
+  readings[room] = 800_000
+  expect fan.sensed_stage(0, readings) == expected
+  readings[room] = 601_000
+  expect fan.sensed_stage(0, readings) == 0 and fan.sensed_stage(1, readings) == expected
+}
+
 test "a sensor shows 63% of a jump after its lag" {
   var reading = 0
   for _ in 0..300 / air.step_seconds { reading = next_reading(reading, 1_000_000, 300) }
