@@ -14,13 +14,20 @@ pub fn inflow(flows: [Flow], room: Size) -> Int {
 }
 
 pub fn outflow(flows: [Flow], room: Size) -> Int {
+  claim result == drawn_from(flows, room)
+
   flows.sum(flow => if flow.from == :room(room) { Int(flow.rate) } else { 0 })
+}
+
+// The air that leaves a room in an hour, in cubic meters.
+pub spec fn drawn_from(flows: [Flow], room: Int) -> Int {
+  flows.sum(flow => if flow.from is :room(from) and from == room { Int(flow.rate) } else { 0 })
 }
 
 // The air that a room would gain in an hour, in cubic meters.
 pub spec fn surplus(flows: [Flow], room: Int) -> Int {
   flows.sum(flow => if flow.to is :room(to) and to == room { Int(flow.rate) } else { 0 })
-    - flows.sum(flow => if flow.from is :room(from) and from == room { Int(flow.rate) } else { 0 })
+    - drawn_from(flows, room)
 }
 
 pub spec fn is_balanced(flows: [Flow], room_count: Int) -> Bool {

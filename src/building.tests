@@ -1,5 +1,3 @@
-import ./fans { Stage }
-
 fn two_rooms() -> List<Room> {
   [Room { name: "Cycling", volume: 200 }, Room { name: "Yoga", volume: 100 }]
 }
@@ -43,5 +41,17 @@ test "a stage replaces the one below it" {
   roof = fan("Roof", [through(1, 300, 300), through(1, 200, 200)])
   building = Building.new(two_rooms(), through(1, 50, 50), [roof])
   expect [0, 1, 2].map(stage => airflow.inflow(building.flows([stage]), 1)) == [50, 350, 250]
-  expect building.greatest_outflow(1) == 350 and building.greatest_outflow(0) == 0
+  expect [0, 1].map(room => greatest_outflow(building.constant_flows, building.fans, room))
+    == [0, 350]
+}
+
+test "a room may lose its whole volume in a step, with every fan counted, and no more" {
+  // Yoga holds 100 cubic meters, and there are 720 steps in an hour.
+  pair = [
+    fan("Roof", [through(1, 40_000, 40_000), through(1, 5, 5)]),
+    fan("Wall", [through(1, 30_000, 30_000)]),
+  ]
+
+  expect Building.new(two_rooms(), through(1, 2000, 2000), pair) succeeds
+  expect Building.new(two_rooms(), through(1, 2001, 2001), pair) fails TooFast { room: "Yoga" }
 }

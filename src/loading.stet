@@ -2,7 +2,7 @@
 import unicode
 import ./air
 import ./airflow { Flow, Place }
-import ./building { Building, Imbalance, Room }
+import ./building { Building, Imbalance, Room, TooFast }
 import ./day { Gym, Schedule }
 import ./fans { Controller, Fan, Run, Stage, Thresholds }
 import ./gym_file { GymFile, Refusal }
@@ -65,20 +65,16 @@ fn load_building(file: GymFile) -> Building {
   }
 
   loaded_fans = file.fans.map(fan => load_fan(file, fan))
-  loaded = Building.new(rooms, flows, loaded_fans) catch imbalance {
-    fail Refusal { message: describe(imbalance) }
-  }
-
-  for at, room in loaded.rooms {
-    if loaded.greatest_outflow(at) > room.volume * air.steps_per_hour {
-      fail Refusal {
-        message: "the air in \"{room.name}\" can be replaced in under {air.step_seconds} seconds, "
-          + "which is too fast to follow: check its units, or make it part of the room next to it",
-      }
+  Building.new(rooms, flows, loaded_fans) catch e {
+    message = match e {
+      Imbalance(imbalance) => describe(imbalance)
+      TooFast(fast) =>
+        "the air in \"{fast.room}\" can be replaced in under {air.step_seconds} seconds, "
+          + "which is too fast to follow: check its units, or make it part of the room next to it"
     }
-  }
 
-  loaded
+    fail Refusal { message }
+  }
 }
 
 fn describe(imbalance: Imbalance) -> Text {
