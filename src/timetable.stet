@@ -62,8 +62,24 @@ fn shares_room_with(a: Class, b: Class) -> Bool {
   a.room == b.room and max(a.start, b.start) < min(a.end(), b.end())
 }
 
+// The liters an hour that a class breathes out during this minute.
+pub spec fn breath(class: Class, minute: Int) -> Int {
+  is_on = class.start <= minute < class.start + class.minutes
+  if is_on { class.people * class.effort.liters_per_hour } else { 0 }
+}
+
+pub spec fn exhaled_in(classes: [Class], room: Int, minute: Int) -> Int {
+  claim result >= 0
+
+  classes.sum(class => if class.room == room { breath(class, minute) } else { 0 })
+}
+
 // Returns the liters an hour that are breathed out in each room during this minute.
 pub fn exhaled(classes: [Class], room_count: Size, minute: Minute) -> List<Int> {
+  claim result.size == room_count
+  claim every room, liters in result { liters == exhaled_in(classes, room, minute) }
+  claim result.sum() == classes.sum(class => breath(class, minute))
+
   var liters = List.filled(room_count, 0)
   for class in classes {
     if class.start <= minute < class.end() {
