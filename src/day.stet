@@ -2,8 +2,10 @@
 import ./air { Air }
 import ./building { Building }
 import ./clock { Minute }
+import ./equations { State, ppb_at, state_at }
 import ./fans { Control, Fan, Ppm, Run }
 import ./timetable { Class, Hours }
+import ./airflow
 
 // What a plan has to take as given.
 pub data Gym {
@@ -26,42 +28,213 @@ pub data Day { rooms: List<List<Sample>>, stages: List<List<Size>> }
 
 // Fans choose their stages at the start of each minute, and the air moves in shorter steps.
 pub fn run(gym: Gym, schedule: Schedule) -> Day {
-  rooms = gym.building.rooms
-  outdoor = gym.outdoor_ppm * air.ppb_per_ppm
-  var indoor = Air.new(rooms.map(room => room.volume))
-  var readings = List.filled(rooms.size, outdoor)
-  var sensed: List<Size> = List.filled(gym.building.fans.size, 0), stages = copy sensed
-  var day = Day { rooms: List.filled(rooms.size, []), stages: List.filled(stages.size, []) }
+  // There's a sample for every room and every minute, and it's what the equations give.
+  claim result.rooms.size == gym.building.rooms.size
+  claim every room, samples in result.rooms {
+    samples.size == gym.hours.closes - gym.hours.opens
+      and every elapsed, sample in samples { is_sample_of(sample, gym, schedule, room, elapsed) }
+  }
+
+  // The same goes for each fan's stages.
+  claim result.stages.size == gym.building.fans.size
+  claim every fan, stages in result.stages {
+    stages.size == gym.hours.closes - gym.hours.opens and every elapsed, stage in stages {
+      state_at(gym, schedule, elapsed, 0).stages.get(fan) == Int(stage)
+    }
+  }
+
+  var now = Simulation.new(gym)
+  var day = Day {
+    rooms: List.filled(gym.building.rooms.size, []),
+    stages: List.filled(gym.building.fans.size, []),
+  }
 
   for minute in gym.hours.opens..gym.hours.closes {
-    for at, fan in gym.building.fans {
-      sensed[at] = fan.sensed_stage(sensed[at], readings)
-      stages[at] = chosen_stage(fan, gym.control, sensed[at], schedule.fan_starts[at], minute)
-      day.stages[at].push(stages[at])
+    invariant now.fits(gym)
+    invariant now.state()
+      == if minute == gym.hours.opens {
+        equations.at_opening(gym)
+      } else {
+        state_at(gym, schedule, minute - gym.hours.opens - 1, air.steps_per_minute)
+      }
+
+    invariant day.rooms.size == gym.building.rooms.size
+      and day.stages.size == gym.building.fans.size
+    invariant every room, samples in day.rooms {
+      samples.size == minute - gym.hours.opens
+        and every elapsed, sample in samples { is_sample_of(sample, gym, schedule, room, elapsed) }
     }
 
-    flows = gym.building.flows(stages)
-    exhaled = timetable.exhaled(schedule.classes, rooms.size, minute)
-    var samples = List.filled_by(rooms.size, room => {
-      level = outdoor + indoor.levels[room]
-      Sample { first: level, peak: level, reading: readings[room] }
-    })
-
-    for _ in 0..air.steps_per_minute {
-      indoor.step(flows, exhaled)
-      for at, room in rooms {
-        level = outdoor + indoor.levels[at]
-        samples[at].peak = max(samples[at].peak, level)
-        if room.sensor_lag is some(lag) {
-          readings[at] = fans.next_reading(readings[at], level, lag)
-        }
+    invariant every fan, stages in day.stages {
+      stages.size == minute - gym.hours.opens and every elapsed, stage in stages {
+        state_at(gym, schedule, elapsed, 0).stages.get(fan) == Int(stage)
       }
     }
 
-    for room, sample in samples { day.rooms[room].push(sample) }
+    now.set_fans(gym, schedule, minute)
+    prove now.state() == state_at(gym, schedule, minute - gym.hours.opens, 0)
+    push_each(edit day.stages, now.stages)
+    samples = now.run_minute(gym, schedule, minute)
+    push_each(edit day.rooms, samples)
   }
 
   day
+}
+
+pub spec fn is_sample_of(
+  sample: Sample,
+  gym: Gym,
+  schedule: Schedule,
+  room: Int,
+  elapsed: Int,
+) -> Bool {
+  sample.first == ppb_at(gym, schedule, room, elapsed, 0)
+    and state_at(gym, schedule, elapsed, 0).readings.get(room) == sample.reading
+    and sample.peak == equations.peak_until(gym, schedule, room, elapsed, air.steps_per_minute)
+}
+
+fn push_each<T: Plain + Equal>(edit lists: List<List<T>>, items: [T]) {
+  require items.size == lists.size
+
+  claim lists.size == items.size
+  claim every at, item in items { lists[at] == (old lists)[at] + [item] }
+
+  for at, item in items { lists[at].push(item) }
+}
+
+// `sensed` has the stage that each fan's sensors call for, and `stages` the one that it's in.
+type Simulation { indoor: Air, readings: List<Int>, sensed: List<Size>, stages: List<Size> }
+
+spec fn Simulation.fits(self, gym: Gym) -> Bool {
+  @indoor.volumes == gym.building.rooms.map(room => room.volume)
+    and @readings.size == gym.building.rooms.size
+    and @sensed.size == gym.building.fans.size
+    and @stages.size == gym.building.fans.size
+}
+
+spec fn Simulation.state(self) -> State {
+  State {
+    amounts: @indoor.amounts,
+    vented: @indoor.vented,
+    readings: @readings,
+    sensed: @sensed.map(stage => Int(stage)),
+    stages: @stages.map(stage => Int(stage)),
+  }
+}
+
+fn Simulation.new(gym: Gym) -> Simulation {
+  claim result.fits(gym) and result.state() == equations.at_opening(gym)
+
+  off: List<Size> = List.filled(gym.building.fans.size, 0)
+  Simulation {
+    indoor: Air.new(gym.building.rooms.map(room => room.volume)),
+    readings: List.filled(gym.building.rooms.size, gym.outdoor_ppm * air.ppb_per_ppm),
+    sensed: off,
+    stages: off,
+  }
+}
+
+fn Simulation.set_fans(edit self, gym: Gym, schedule: Schedule, minute: Minute) {
+  proved require @fits(gym)
+
+  claim @fits(gym)
+  claim @state() == equations.with_fans_set(gym, schedule, (old self).state(), minute)
+
+  for at, fan in gym.building.fans {
+    invariant @fits(gym)
+    invariant every later in at..@sensed.size { @sensed[later] == (old @sensed)[later] }
+    invariant every done in 0..at {
+      @sensed[done] == equations.sensed_by(gym, done, (old @sensed)[done], @readings)
+        and @stages[done] == equations.stage_of(gym, schedule, done, @sensed[done], minute)
+    }
+
+    @sensed[at] = fan.sensed_stage(@sensed[at], @readings)
+    @stages[at] = chosen_stage(fan, gym.control, @sensed[at], schedule.fan_starts[at], minute)
+  }
+}
+
+// Moves the air through one minute, and returns each room's sample.
+fn Simulation.run_minute(edit self, gym: Gym, schedule: Schedule, minute: Minute) -> List<Sample> {
+  spec elapsed = minute - gym.hours.opens
+  proved require @fits(gym) and @state() == state_at(gym, schedule, elapsed, 0)
+
+  claim @fits(gym) and @state() == state_at(gym, schedule, elapsed, air.steps_per_minute)
+  claim result.size == gym.building.rooms.size
+  claim every room, sample in result { is_sample_of(sample, gym, schedule, room, elapsed) }
+
+  outdoor = gym.outdoor_ppm * air.ppb_per_ppm
+  flows = gym.building.flows(@stages)
+  exhaled = timetable.exhaled(schedule.classes, gym.building.rooms.size, minute)
+  var samples = List.filled_by(gym.building.rooms.size, room => {
+    level = outdoor + @indoor.levels[room]
+    Sample { first: level, peak: level, reading: @readings[room] }
+  })
+
+  for step in 0..air.steps_per_minute {
+    invariant @fits(gym) and @stages == old @stages and samples.size == gym.building.rooms.size
+    invariant @state() == state_at(gym, schedule, elapsed, step)
+    invariant every room, sample in samples {
+      sample.first == ppb_at(gym, schedule, room, elapsed, 0)
+        and sample.reading == (old @readings)[room]
+        and sample.peak == equations.peak_until(gym, schedule, room, elapsed, step)
+    }
+
+    spec before = self
+    @indoor.step(flows, exhaled)
+    follow_air(gym, @indoor, edit @readings, edit samples)
+    proof is_one_step(gym, schedule.classes, minute, before, self)
+  }
+
+  samples
+}
+
+// Brings each room's sensor and peak up to date after a step.
+fn follow_air(gym: Gym, indoor: Air, edit readings: List<Int>, edit samples: List<Sample>) {
+  proved require indoor.volumes == gym.building.rooms.map(room => room.volume)
+  proved require readings.size == gym.building.rooms.size and samples.size == readings.size
+
+  claim readings.size == old readings.size and samples.size == old samples.size
+  claim every room, reading in old readings {
+    readings[room] == equations.lagged(gym, indoor.amounts, room, reading)
+  }
+
+  claim every room, sample in old samples {
+    samples[room].first == sample.first
+      and samples[room].reading == sample.reading
+      and samples[room].peak == max(sample.peak, equations.ppb_in(gym, indoor.amounts, room))
+  }
+
+  for at, room in gym.building.rooms {
+    level = gym.outdoor_ppm * air.ppb_per_ppm + indoor.levels[at]
+    samples[at].peak = max(samples[at].peak, level)
+    if room.sensor_lag is some(lag) { readings[at] = fans.next_reading(readings[at], level, lag) }
+  }
+}
+
+// What `Air.step` and `follow_air` claim adds up to one step of the equations.
+proof fn is_one_step(gym: Gym, classes: [Class], minute: Int, was: Simulation, now: Simulation) {
+  spec flows = building.flows_with(gym.building, was.state().stages, gym.building.fans.size)
+
+  require was.fits(gym) and now.fits(gym) and now.sensed == was.sensed and now.stages == was.stages
+  require now.indoor.vented == was.indoor.vented + air.escaping(flows, was.indoor.levels)
+  require every room, amount in was.indoor.amounts {
+    now.indoor.amounts[room]
+      == amount
+        + timetable.exhaled_in(classes, room, minute) * air.amount_per_liter
+        + air.arriving(flows, was.indoor.levels, room)
+        - airflow.drawn_from(flows, room) * was.indoor.levels[room]
+  }
+
+  require every room, reading in was.readings {
+    now.readings[room] == equations.lagged(gym, now.indoor.amounts, room, reading)
+  }
+
+  claim now.state() == equations.stepped(gym, classes, was.state(), minute)
+
+  prove was.indoor.levels == range_list(0, gym.building.rooms.size)
+    .map(room => equations.level_in(gym, was.indoor.amounts, room))
+  prove now.indoor.amounts == equations.stepped(gym, classes, was.state(), minute).amounts
+  prove now.readings == equations.stepped(gym, classes, was.state(), minute).readings
 }
 
 // A fan with no sensor stays on its timer under sensor control.

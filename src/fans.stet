@@ -31,8 +31,21 @@ pub fn Fan.watts(self, stage: Size) -> Watts {
   if stage == 0 { 0 } else { @stages[stage - 1].watts }
 }
 
+pub spec fn highest_run(runs: [Run], minute: Int) -> Int {
+  claim result >= 0 and every run in runs {
+    if run.from <= minute < run.until { result >= run.stage }
+  }
+
+  claim result == 0 or any run in runs { run.from <= minute < run.until and run.stage == result }
+
+  last = runs.last() else return 0
+  earlier = highest_run(runs[..runs.size - 1], minute)
+  if last.from <= minute < last.until { max(earlier, last.stage) } else { earlier }
+}
+
 // Returns the highest stage of the runs that cover this minute.
 pub fn timed_stage(runs: [Run], minute: Int) -> Size {
+  claim result == highest_run(runs, minute)
   claim every run in runs {
     if run.from <= minute < run.until { result >= run.stage }
   }
@@ -61,6 +74,23 @@ pub spec fn is_called_for(
   }
 }
 
+// The highest stage up to `top` that's called for, or 0 if none is.
+pub spec fn highest_called_for(
+  controller: Controller,
+  top: Int,
+  current: Int,
+  readings: [Int],
+) -> Int {
+  claim result == 0 or (0 < result <= top and is_called_for(controller, result, current, readings))
+  claim every higher in result + 1..top + 1 {
+    not is_called_for(controller, higher, current, readings)
+  }
+
+  if top <= 0 { return 0 }
+  if is_called_for(controller, top, current, readings) { return top }
+  highest_called_for(controller, top - 1, current, readings)
+}
+
 // Returns the stage that the fan's sensors call for. `readings` has each room's, in parts per
 // billion.
 pub fn Fan.sensed_stage(self, current: Size, readings: [Int]) -> Size {
@@ -72,6 +102,10 @@ pub fn Fan.sensed_stage(self, current: Size, readings: [Int]) -> Size {
       and every higher in result + 1..controller.thresholds.size + 1 {
         not is_called_for(controller, higher, current, readings)
       }
+  }
+
+  claim if @controller is some(controller) {
+    result == highest_called_for(controller, controller.thresholds.size, current, readings)
   }
 
   some(controller) = @controller else return 0
