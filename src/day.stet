@@ -1,11 +1,14 @@
 // Runs a whole day, from opening to closing. Every report and every suggestion comes from here.
 import ./air { Air }
+import ./airflow
 import ./building { Building }
 import ./clock { Minute }
 import ./equations { State, ppb_at, state_at }
 import ./fans { Control, Fan, Ppm, Run }
-import ./timetable { Class, Hours }
-import ./airflow
+import ./timetable { Class, Hours, breath, breath_before }
+
+// What a person who exhales one liter an hour adds in a minute.
+const amount_per_minute = air.amount_per_liter * air.steps_per_minute
 
 // What a plan has to take as given.
 pub data Gym {
@@ -43,6 +46,18 @@ pub fn run(gym: Gym, schedule: Schedule) -> Day {
     }
   }
 
+  // Everyone in every class is counted for its whole length, and none of their breath is lost.
+  claim if timetable.is_runnable(schedule.classes, gym.hours) {
+    equations.accounted_for(gym, schedule)
+      == schedule.classes.sum(class => class.people * class.effort.liters_per_hour * class.minutes)
+        * amount_per_minute
+  }
+
+  // No room is ever cleaner than outdoors.
+  claim every samples in result.rooms {
+    every sample in samples { gym.outdoor_ppm * 1000 <= sample.first <= sample.peak }
+  }
+
   var now = Simulation.new(gym)
   var day = Day {
     rooms: List.filled(gym.building.rooms.size, []),
@@ -51,6 +66,14 @@ pub fn run(gym: Gym, schedule: Schedule) -> Day {
 
   for minute in gym.hours.opens..gym.hours.closes {
     invariant now.fits(gym)
+    invariant if timetable.is_runnable(schedule.classes, gym.hours) {
+      now.total() == schedule.classes.sum(class => breath_before(class, minute)) * amount_per_minute
+    }
+
+    invariant every samples in day.rooms {
+      every sample in samples { gym.outdoor_ppm * 1000 <= sample.first <= sample.peak }
+    }
+
     invariant now.state()
       == if minute == gym.hours.opens {
         equations.at_opening(gym)
@@ -76,6 +99,7 @@ pub fn run(gym: Gym, schedule: Schedule) -> Day {
     push_each(edit day.stages, now.stages)
     samples = now.run_minute(gym, schedule, minute)
     push_each(edit day.rooms, samples)
+    proof timetable.breaths_add_up(schedule.classes, minute)
   }
 
   day
@@ -122,7 +146,10 @@ spec fn Simulation.state(self) -> State {
   }
 }
 
+spec fn Simulation.total(self) -> Int { @indoor.amounts.sum() + @indoor.vented }
+
 fn Simulation.new(gym: Gym) -> Simulation {
+  claim result.total() == 0
   claim result.fits(gym) and result.state() == equations.at_opening(gym)
 
   off: List<Size> = List.filled(gym.building.fans.size, 0)
@@ -159,6 +186,9 @@ fn Simulation.run_minute(edit self, gym: Gym, schedule: Schedule, minute: Minute
   proved require @fits(gym) and @state() == state_at(gym, schedule, elapsed, 0)
 
   claim @fits(gym) and @state() == state_at(gym, schedule, elapsed, air.steps_per_minute)
+  claim @total()
+    == (old self).total() + schedule.classes.sum(class => breath(class, minute)) * amount_per_minute
+  claim every sample in result { gym.outdoor_ppm * 1000 <= sample.first <= sample.peak }
   claim result.size == gym.building.rooms.size
   claim every room, sample in result { is_sample_of(sample, gym, schedule, room, elapsed) }
 
@@ -173,6 +203,7 @@ fn Simulation.run_minute(edit self, gym: Gym, schedule: Schedule, minute: Minute
   for step in 0..air.steps_per_minute {
     invariant @fits(gym) and @stages == old @stages and samples.size == gym.building.rooms.size
     invariant @state() == state_at(gym, schedule, elapsed, step)
+    invariant @total() == (old self).total() + exhaled.sum() * step * air.amount_per_liter
     invariant every room, sample in samples {
       sample.first == ppb_at(gym, schedule, room, elapsed, 0)
         and sample.reading == (old @readings)[room]
@@ -262,7 +293,34 @@ pub fn Day.is_within(self, limit_ppm: Ppm) -> Bool {
 }
 
 // Reruns the whole day, and returns true if no room is ever over the limit.
-pub fn passes(gym: Gym, schedule: Schedule) -> Bool { run(gym, schedule).is_within(gym.limit_ppm) }
+pub fn passes(gym: Gym, schedule: Schedule) -> Bool {
+  claim result == equations.stays_within_limit(gym, schedule)
+
+  outcome = run(gym, schedule)
+  proof peaks_decide(gym, schedule, outcome)
+  outcome.is_within(gym.limit_ppm)
+}
+
+proof fn peaks_decide(gym: Gym, schedule: Schedule, outcome: Day) {
+  require outcome.rooms.size == gym.building.rooms.size
+  require every room, samples in outcome.rooms {
+    samples.size == gym.hours.closes - gym.hours.opens
+      and every elapsed, sample in samples { is_sample_of(sample, gym, schedule, room, elapsed) }
+  }
+
+  claim equations.stays_within_limit(gym, schedule) == every samples in outcome.rooms {
+    every sample in samples { sample.peak <= gym.limit_ppm * 1000 }
+  }
+
+  prove every room in 0..gym.building.rooms.size {
+    every elapsed in 0..gym.hours.closes - gym.hours.opens {
+      (outcome.rooms[room][elapsed].peak <= gym.limit_ppm * 1000)
+        == every step in 0..air.steps_per_minute + 1 {
+          ppb_at(gym, schedule, room, elapsed, step) <= gym.limit_ppm * 1000
+        }
+    }
+  }
+}
 
 // How far a day is from passing: the amount over the limit, added up over every room and minute.
 pub fn excess(gym: Gym, schedule: Schedule) -> i128 {

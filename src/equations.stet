@@ -104,6 +104,26 @@ pub spec fn ppb_at(gym: Gym, schedule: Schedule, room: Int, elapsed: Int, step: 
 
 // A room's worst air in a minute, from its start to the end of this step.
 pub spec fn peak_until(gym: Gym, schedule: Schedule, room: Int, elapsed: Int, step: Int) -> Int {
+  claim every done in 0..step + 1 { ppb_at(gym, schedule, room, elapsed, done) <= result }
+  claim step < 0 or any done in 0..step + 1 { ppb_at(gym, schedule, room, elapsed, done) == result }
+
   ppb = ppb_at(gym, schedule, room, elapsed, step)
   if step <= 0 { ppb } else { max(ppb, peak_until(gym, schedule, room, elapsed, step - 1)) }
+}
+
+// No room is over the limit at any step from opening to closing.
+pub spec fn stays_within_limit(gym: Gym, schedule: Schedule) -> Bool {
+  every room in 0..gym.building.rooms.size {
+    every elapsed in 0..gym.hours.closes - gym.hours.opens {
+      every step in 0..steps_per_minute + 1 {
+        ppb_at(gym, schedule, room, elapsed, step) <= gym.limit_ppm * 1000
+      }
+    }
+  }
+}
+
+// All that's in the rooms at closing, or has gone outside by then.
+pub spec fn accounted_for(gym: Gym, schedule: Schedule) -> Int {
+  closing = state_at(gym, schedule, gym.hours.closes - gym.hours.opens - 1, steps_per_minute)
+  closing.amounts.sum() + closing.vented
 }

@@ -1,5 +1,6 @@
 // A schedule that's safe to recommend. The searches only propose changes, and this module decides.
 import ./day { Gym, Schedule }
+import ./equations
 import ./timetable { Class }
 
 // The most minutes by which a class may move, either way.
@@ -11,6 +12,7 @@ pub data Request { gym: Gym, booked: Schedule, max_move: MaxMove }
 pub type Plan { pub readonly request: read Request, pub readonly schedule: Schedule }
   // Rerunning the entire day keeps every room within the limit.
   claim day.passes(@request.gym, @schedule)
+  claim equations.stays_within_limit(@request.gym, @schedule)
   // No class is dropped, and a fixed one never moves.
   claim @schedule.classes.size == @request.booked.classes.size
   claim every at, booked in @request.booked.classes {

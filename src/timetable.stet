@@ -74,6 +74,21 @@ pub spec fn exhaled_in(classes: [Class], room: Int, minute: Int) -> Int {
   classes.sum(class => if class.room == room { breath(class, minute) } else { 0 })
 }
 
+// All that a class breathes out before this minute, in sixtieths of a liter.
+pub spec fn breath_before(class: Class, minute: Int) -> Int {
+  class.people * class.effort.liters_per_hour * min(max(minute - class.start, 0), class.minutes)
+}
+
+pub proof fn breaths_add_up(classes: [Class], minute: Int) {
+  claim classes.sum(class => breath_before(class, minute + 1))
+    == classes.sum(class => breath_before(class, minute))
+      + classes.sum(class => breath(class, minute))
+
+  prove every class in classes {
+    breath_before(class, minute + 1) == breath_before(class, minute) + breath(class, minute)
+  }
+}
+
 // Returns the liters an hour that are breathed out in each room during this minute.
 pub fn exhaled(classes: [Class], room_count: Size, minute: Minute) -> List<Int> {
   claim result.size == room_count
