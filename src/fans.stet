@@ -18,6 +18,11 @@ pub data Stage { flows: List<Flow>, watts: Watts }
 // The fan runs in at least this stage, from the start of one minute until the start of another.
 pub data Run { from: Minute, until: Minute, stage: Size }
 
+// Only such a run may be in a gym file.
+pub spec fn is_valid_run(run: Run, stage_count: Int) -> Bool {
+  run.from < run.until and 1 <= run.stage <= stage_count
+}
+
 // A fan follows the highest reading in `rooms`. It has thresholds for each of its stages.
 pub data Controller { rooms: List<Size>, thresholds: List<Thresholds> }
 

@@ -1,6 +1,7 @@
 // A schedule that's safe to recommend. The searches only propose changes, and this module decides.
 import ./day { Gym, Schedule }
 import ./equations
+import ./fans { Run }
 import ./timetable { Class }
 
 // The most minutes by which a class may move, either way.
@@ -26,6 +27,18 @@ pub type Plan { pub readonly request: read Request, pub readonly schedule: Sched
   }
   // No room is double-booked, and no class is outside opening hours.
   claim timetable.is_runnable(@schedule.classes, @request.gym.hours)
+  // The manager's own fan starts stay, and every start is one that its fan can make.
+  claim keeps_starts(@request, @schedule.fan_starts)
+
+pub spec fn keeps_starts(request: Request, fan_starts: [List<Run>]) -> Bool {
+  fan_starts.size == request.gym.building.fans.size
+    and fan_starts.size == request.booked.fan_starts.size
+    and every at, runs in fan_starts {
+      request.booked.fan_starts[at].is_prefix_of(runs) and every run in runs {
+        fans.is_valid_run(run, request.gym.building.fans[at].stages.size)
+      }
+    }
+}
 
 spec fn is_same_class(a: Class, b: Class) -> Bool {
   a.name == b.name
@@ -48,20 +61,41 @@ pub fn Request.allows(self, classes: [Class]) -> Bool {
   timetable.find_conflict(classes, @gym.hours) is none
 }
 
+fn Request.allows_starts(self, fan_starts: [List<Run>]) -> Bool {
+  claim result == keeps_starts(self, fan_starts)
+
+  if fan_starts.size != @gym.building.fans.size or fan_starts.size != @booked.fan_starts.size {
+    return false
+  }
+
+  for at, runs in fan_starts {
+    own = @booked.fan_starts[at]
+    stage_count = @gym.building.fans[at].stages.size
+    if runs.first_items(own.size) != own { return false }
+    if not runs.all(run => run.from < run.until and 1 <= run.stage <= stage_count) { return false }
+  }
+
+  true
+}
+
+fn Request.accepts(self, schedule: Schedule) -> Bool {
+  @allows(schedule.classes) and @allows_starts(schedule.fan_starts) and day.passes(@gym, schedule)
+}
+
 pub fn Plan.of(request: Request, take schedule: Schedule) -> Plan? {
-  if not request.allows(schedule.classes) or not day.passes(request.gym, schedule) { return none }
+  if not request.accepts(schedule) { return none }
   Plan { request, schedule }
 }
 
 // Takes the proposal if it keeps every rule, and returns whether it did.
 pub fn Plan.adopt(edit self, take proposal: Schedule) -> Bool {
-  claim result == (@request.allows(old proposal.classes) and day.passes(@request.gym, old proposal))
+  claim result
+    == (@request.allows(old proposal.classes)
+      and keeps_starts(@request, old proposal.fan_starts)
+      and day.passes(@request.gym, old proposal))
   claim @schedule == if result { old proposal } else { old @schedule }
 
-  if not @request.allows(proposal.classes) or not day.passes(@request.gym, proposal) {
-    return false
-  }
-
+  if not @request.accepts(proposal) { return false }
   @schedule = proposal
   true
 }

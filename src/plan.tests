@@ -38,6 +38,24 @@ test "a plan can't do anything else to a class" {
   })
 }
 
+fn are_starts_adopted(starts: [List<Run>], own: Run) -> Bool {
+  var request = two_classes()
+  request.booked.fan_starts[0].push(own)
+  var plan = Plan.of(request, request.booked) else panic("the booking passes")
+  plan.adopt(Schedule { classes: copy request.booked.classes, fan_starts: copy starts })
+}
+
+test "a plan may only add fan starts, and only ones that the fan can make" {
+  own = Run { from: 600, until: 605, stage: 1 }
+  added = Run { from: 610, until: 640, stage: 2 }
+  expect are_starts_adopted([[own, added]], own)
+  expect not are_starts_adopted([[added]], own)
+  expect not are_starts_adopted([[]], own)
+  expect not are_starts_adopted([[own], []], own)
+  expect not are_starts_adopted([[own, Run { ..added, stage: each(0, 3) }]], own)
+  expect not are_starts_adopted([[own, Run { ..added, until: 610 }]], own)
+}
+
 test "a day that's over the limit isn't a plan" {
   var request = two_classes()
   request.gym.limit_ppm -= 1
