@@ -6,6 +6,7 @@ import ./building { Building, Imbalance, Room, TooFast }
 import ./day { Gym, Schedule }
 import ./fans { Controller, Fan, Run, Stage, Thresholds }
 import ./gym_file { GymFile, Refusal }
+import ./meaning
 import ./timetable { Class, Hours }
 
 const outside = "outside"
@@ -17,6 +18,11 @@ pub fn load(file: GymFile) -> (Gym, Schedule) {
     result.1.classes.size == file.classes.size and every at, class in result.1.classes {
       class.is_fixed == file.classes[at].fixed and class.start == file.classes[at].start.minute
     }
+  }
+
+  // Nothing in the file is left out or changed, and nothing is added.
+  claim if succeeds {
+    meaning.describes(file, result.0) and meaning.books(file, result.1)
   }
 
   if file.opens.minute >= file.closes.minute {
@@ -41,6 +47,16 @@ pub fn load(file: GymFile) -> (Gym, Schedule) {
 }
 
 fn load_building(file: GymFile) -> Building {
+  claim if succeeds {
+    meaning.are_rooms(file.rooms, result.rooms)
+      and meaning.are_flows(
+        file.rooms,
+        file.ducts + meaning.both_ways(file.doors),
+        result.constant_flows,
+      )
+      and meaning.are_fans(file.rooms, file.fans, result.fans)
+  }
+
   if file.rooms.is_empty() {
     fail Refusal { message: "there has to be at least one room" }
   }
@@ -57,13 +73,7 @@ fn load_building(file: GymFile) -> Building {
     sensor_lag: room.sensor_lag_seconds,
   })
 
-  var flows = file.ducts.map(duct => load_flow(file, duct.from, duct.to, duct.m3_per_hour))
-  for door in file.doors {
-    (a, b) = door.between
-    flows.push(load_flow(file, a, b, door.m3_per_hour))
-    flows.push(load_flow(file, b, a, door.m3_per_hour))
-  }
-
+  flows = load_constant_flows(file)
   loaded_fans = file.fans.map(fan => load_fan(file, fan))
   Building.new(rooms, flows, loaded_fans) catch e {
     message = match e {
@@ -93,6 +103,8 @@ fn check_distinct(kind: Str, names: [Text]) {
 }
 
 fn find_room(file: GymFile, name: Str, user: Str) -> Size {
+  claim if succeeds { meaning.is_room(file.rooms, name, result) }
+
   file.rooms.find_where(room => room.name == name)
     else fail Refusal { message: "{user} names \"{name}\", which isn't one of the rooms" }
 }
@@ -101,7 +113,36 @@ fn find_place(file: GymFile, name: Str) -> Place {
   if name == outside { :outside } else { :room(find_room(file, name, "a door or duct")) }
 }
 
+fn load_constant_flows(file: GymFile) -> List<Flow> {
+  claim if succeeds {
+    meaning.are_flows(file.rooms, file.ducts + meaning.both_ways(file.doors), result)
+  }
+
+  var flows = load_ducts(file, file.ducts)
+  for at, door in file.doors {
+    invariant meaning.are_flows(file.rooms, file.ducts + meaning.both_ways(file.doors[..at]), flows)
+
+    (a, b) = door.between
+    flows.push(load_flow(file, a, b, door.m3_per_hour))
+    flows.push(load_flow(file, b, a, door.m3_per_hour))
+  }
+
+  flows
+}
+
+fn load_ducts(file: GymFile, ducts: [gym_file.Duct]) -> List<Flow> {
+  claim if succeeds { meaning.are_flows(file.rooms, ducts, result) }
+
+  ducts.map(duct => load_flow(file, duct.from, duct.to, duct.m3_per_hour))
+}
+
 fn load_flow(file: GymFile, from: Str, to: Str, rate: airflow.Rate) -> Flow {
+  claim if succeeds {
+    meaning.is_place(file.rooms, from, result.from)
+      and meaning.is_place(file.rooms, to, result.to)
+      and result.rate == rate
+  }
+
   if from == to {
     fail Refusal { message: "a door or duct leads from \"{from}\" to itself" }
   }
@@ -110,11 +151,11 @@ fn load_flow(file: GymFile, from: Str, to: Str, rate: airflow.Rate) -> Flow {
 }
 
 fn load_fan(file: GymFile, fan: gym_file.Fan) -> Fan {
+  claim if succeeds { meaning.is_fan(file.rooms, fan, result) }
+
   if fan.stages.is_empty() { fail Refusal { message: "fan \"{fan.name}\" has no stages" } }
-  stages = fan.stages.map(stage => Stage {
-    flows: stage.ducts.map(duct => load_flow(file, duct.from, duct.to, duct.m3_per_hour)),
-    watts: stage.watts,
-  })
+  stages =
+    fan.stages.map(stage => Stage { flows: load_ducts(file, stage.ducts), watts: stage.watts })
 
   Fan {
     name: fan.name,
@@ -125,6 +166,10 @@ fn load_fan(file: GymFile, fan: gym_file.Fan) -> Fan {
 }
 
 fn load_controller(file: GymFile, fan: gym_file.Fan) -> Controller? {
+  claim if succeeds {
+    meaning.is_controller(file.rooms, fan.sensors, fan.stages, result)
+  }
+
   user = "fan \"{fan.name}\""
   if fan.sensors.is_empty() {
     if fan.stages.all(stage => stage.on_ppm is none and stage.off_ppm is none) { return none }
@@ -162,6 +207,8 @@ fn load_controller(file: GymFile, fan: gym_file.Fan) -> Controller? {
 }
 
 fn load_runs(fan: gym_file.Fan, runs: [gym_file.Run]) -> List<Run> {
+  claim if succeeds { meaning.are_runs(runs, result) }
+
   runs.map(run => {
     subject = "the run of fan \"{fan.name}\" from {run.from}"
     if run.until.minute <= run.from.minute {
@@ -177,6 +224,8 @@ fn load_runs(fan: gym_file.Fan, runs: [gym_file.Run]) -> List<Run> {
 }
 
 fn load_class(file: GymFile, class: gym_file.Class) -> Class {
+  claim if succeeds { meaning.is_class(file.rooms, class, result) }
+
   Class {
     name: class.name,
     room: find_room(file, class.room, "class \"{class.name}\""),
