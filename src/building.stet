@@ -83,7 +83,7 @@ pub fn Building.new(
   Building { rooms, constant_flows, fans }
 }
 
-spec fn is_unbalanced(room: Int, constant_flows: [Flow], fans: [Fan]) -> Bool {
+pub spec fn is_unbalanced(room: Int, constant_flows: [Flow], fans: [Fan]) -> Bool {
   surplus(constant_flows, room) != 0 or any fan in fans {
     any stage in fan.stages { surplus(stage.flows, room) != 0 }
   }

@@ -25,6 +25,16 @@ pub fn load(file: GymFile) -> (Gym, Schedule) {
     meaning.describes(file, result.0) and meaning.books(file, result.1)
   }
 
+  // A file is only accepted if every room balances.
+  claim if succeeds {
+    every room in file.rooms { not meaning.is_unbalanced(file, room.name) }
+  }
+
+  // It's only refused as unbalanced if a room is, and the message names that room.
+  claim if Building.new failed Imbalance {
+    (fails Refusal(refusal) and names_unbalanced_room(file, refusal.message))
+  }
+
   if file.opens.minute >= file.closes.minute {
     fail Refusal { message: "the gym has to close after it opens, on the same day" }
   }
@@ -57,11 +67,19 @@ fn load_building(file: GymFile) -> Building {
       and meaning.are_fans(file.rooms, file.fans, result.fans)
   }
 
+  claim if succeeds {
+    every room in file.rooms { not meaning.is_unbalanced(file, room.name) }
+  }
+
+  claim if Building.new failed Imbalance {
+    (fails Refusal(refusal) and names_unbalanced_room(file, refusal.message))
+  }
+
   if file.rooms.is_empty() {
     fail Refusal { message: "there has to be at least one room" }
   }
 
-  if file.rooms.any(room => unicode.name_key(room.name) == outside) {
+  if file.rooms.any(room => unicode.name_key(room.name) == unicode.name_key(outside)) {
     fail Refusal { message: "a room can't be named \"outside\", which means the outdoor air" }
   }
 
@@ -75,6 +93,13 @@ fn load_building(file: GymFile) -> Building {
 
   flows = load_constant_flows(file)
   loaded_fans = file.fans.map(fan => load_fan(file, fan))
+  prove meaning.has_clear_names(file.rooms)
+  prove every at, room in file.rooms {
+    building.is_unbalanced(at, flows, loaded_fans) == meaning.is_unbalanced(file, room.name)
+  } by {
+    meaning.balance_carries_over(file, flows, loaded_fans, at)
+  }
+
   Building.new(rooms, flows, loaded_fans) catch e {
     message = match e {
       Imbalance(imbalance) => describe(imbalance)
@@ -87,13 +112,28 @@ fn load_building(file: GymFile) -> Building {
   }
 }
 
+spec fn names_unbalanced_room(file: GymFile, message: Str) -> Bool {
+  any room in file.rooms {
+    meaning.is_unbalanced(file, room.name)
+      and message.starts_with("the airflows in \"{room.name}\" don't balance")
+  }
+}
+
 fn describe(imbalance: Imbalance) -> Text {
+  claim result.starts_with("the airflows in \"{imbalance.room}\" don't balance")
+
   Imbalance { room, running, inflow, outflow } = imbalance
   condition = if running is some(on) { " with \"{on.fan}\" in stage {on.stage}" } else { "" }
   "the airflows in \"{room}\" don't balance{condition}: {inflow} m3/h comes in and {outflow} goes out"
 }
 
 fn check_distinct(kind: Str, names: [Text]) {
+  claim if succeeds {
+    every at, name in names {
+      every earlier in 0..at { names[earlier] != name }
+    }
+  }
+
   var seen = Set<Text>()
   for name in names {
     key = unicode.name_key(name)

@@ -1,5 +1,5 @@
 // What a gym file stands for, for proofs alone. Loading and saving are both held to it.
-import ./airflow { Flow, Place }
+import ./airflow { Flow, Place, surplus }
 import ./building
 import ./day { Gym, Schedule }
 import ./fans
@@ -112,5 +112,68 @@ pub spec fn are_runs(written: [gym_file.Run], runs: [fans.Run]) -> Bool {
     run.from == written[at].from.minute
       and run.until == written[at].until.minute
       and run.stage == written[at].stage
+  }
+}
+
+// More air enters the room with this name than leaves it, or less, in the constant ducts or in some
+// stage of a fan. Doors can't cause that.
+pub spec fn is_unbalanced(file: GymFile, name: Str) -> Bool {
+  surplus_in(file.ducts, name) != 0 or any fan in file.fans {
+    any stage in fan.stages { surplus_in(stage.ducts, name) != 0 }
+  }
+}
+
+spec fn surplus_in(ducts: [Duct], name: Str) -> Int {
+  ducts.sum(duct => if duct.to == name { Int(duct.m3_per_hour) } else { 0 })
+    - ducts.sum(duct => if duct.from == name { Int(duct.m3_per_hour) } else { 0 })
+}
+
+pub spec fn has_clear_names(rooms: [Room]) -> Bool {
+  every at, room in rooms { room.name != "outside" and is_room(rooms, room.name, at) }
+}
+
+// A room balances as it's loaded exactly when it does as it's written.
+pub proof fn balance_carries_over(file: GymFile, flows: [Flow], loaded: [fans.Fan], at: Int) {
+  require has_clear_names(file.rooms) and 0 <= at < file.rooms.size
+  require are_flows(file.rooms, file.ducts + both_ways(file.doors), flows)
+  require are_fans(file.rooms, file.fans, loaded)
+
+  claim building.is_unbalanced(at, flows, loaded) == is_unbalanced(file, file.rooms[at].name)
+
+  name = file.rooms[at].name
+  doors_balance(file.doors, name)
+  surpluses_agree(file.rooms, file.ducts + both_ways(file.doors), flows, at)
+  prove surplus(flows, at) == surplus_in(file.ducts, name)
+  prove every fan in 0..loaded.size {
+    every stage in 0..loaded[fan].stages.size {
+      surplus(loaded[fan].stages[stage].flows, at)
+        == surplus_in(file.fans[fan].stages[stage].ducts, name)
+    }
+  } by {
+    surpluses_agree(
+      file.rooms,
+      file.fans[fan].stages[stage].ducts,
+      loaded[fan].stages[stage].flows,
+      at,
+    )
+  }
+}
+
+proof fn doors_balance(doors: [Door], name: Str) {
+  claim surplus_in(both_ways(doors), name) == 0
+
+  if not doors.is_empty() { doors_balance(doors[..doors.size - 1], name) }
+}
+
+proof fn surpluses_agree(rooms: [Room], ducts: [Duct], flows: [Flow], at: Int) {
+  require has_clear_names(rooms) and 0 <= at < rooms.size and are_flows(rooms, ducts, flows)
+
+  claim surplus(flows, at) == surplus_in(ducts, rooms[at].name)
+
+  if not ducts.is_empty() {
+    last = ducts.size - 1
+    surpluses_agree(rooms, ducts[..last], flows[..last], at)
+    prove (flows[last].to is :room(to) and to == at) == (ducts[last].to == rooms[at].name)
+    prove (flows[last].from is :room(from) and from == at) == (ducts[last].from == rooms[at].name)
   }
 }
