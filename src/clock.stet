@@ -14,7 +14,11 @@ pub fn parse(text: Str) -> Minute? {
   Minute.of(hour * 60 + minute)
 }
 
-pub fn show(time: Int) -> Text { "{(time / 60).zero_pad(2)}:{(time % 60).zero_pad(2)}" }
+pub fn show(time: Int) -> Text {
+  claim if 0 <= time <= 24 * 60 { parse(result) == time }
+
+  "{(time / 60).zero_pad(2)}:{(time % 60).zero_pad(2)}"
+}
 
 test "every time reads back" {
   for time in 0..=24 * 60 { expect parse(show(time)) == time }

@@ -6,6 +6,7 @@ import ./airflow { Rate }
 import ./clock { Minute }
 import ./day { Schedule }
 import ./fans { Control, LagSeconds, Ppm, Watts }
+import ./meaning
 import ./timetable { Effort, Length, People }
 
 pub type Name = Text
@@ -76,6 +77,18 @@ pub fn parse(text: Str) -> GymFile {
 pub fn GymFile.with_schedule(take self, schedule: Schedule) -> GymFile {
   require schedule.classes.size == @classes.size and schedule.fan_starts.size == @fans.size
 
+  // Only the classes' times and people change, and the fans' starts.
+  claim result == GymFile { ..old self, classes: result.classes, fans: result.fans }
+  claim result.classes.size == schedule.classes.size and every at, class in schedule.classes {
+    result.classes[at]
+      == Class { ..(old @classes)[at], start: Time { minute: class.start }, people: class.people }
+  }
+
+  claim result.fans.size == schedule.fan_starts.size and every at, runs in schedule.fan_starts {
+    result.fans[at] == Fan { ..(old @fans)[at], starts: result.fans[at].starts }
+      and meaning.are_runs(result.fans[at].starts, runs)
+  }
+
   for at, class in schedule.classes {
     @classes[at].start = Time { minute: class.start }
     @classes[at].people = class.people
@@ -90,4 +103,11 @@ pub fn GymFile.with_schedule(take self, schedule: Schedule) -> GymFile {
   self
 }
 
-pub fn GymFile.to_text(self) -> Text { "{json.pretty(json.encode(self))}\n" }
+pub fn GymFile.to_text(self) -> Text {
+  claim json.means(result, self)
+
+  // `parse` is stricter than `means`, and `json.pretty` doesn't claim enough to prove this.
+  tested claim parse(result) == self
+
+  "{json.pretty(json.encode(self))}\n"
+}

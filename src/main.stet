@@ -9,9 +9,14 @@ import ./day
 import ./fans { Control }
 import ./gym_file { GymFile, Refusal }
 import ./loading
-import ./plan { MaxMove, Request }
+import ./meaning { books, describes }
+import ./plan { MaxMove, Plan, Request }
 import ./planner { Remedy }
 import ./report
+import ./saving
+
+// Only `save` writes a file, and only once it knows that the file isn't the gym's own.
+claim never uses files except [files.read, save]
 
 // Follows exhaled carbon dioxide through a gym's studios.
 type Command =
@@ -76,11 +81,31 @@ fn suggest_changes(file: cli.File, options: Suggest) -> Answer {
     return Answer { text, exit_code: over_limit }
   }
 
-  if options.out is some(out) { save(written.with_schedule(found.schedule), out, file) }
+  if options.out is some(out) { save(written, found, out, file) }
   Answer { text: advice.describe(found) }
 }
 
-fn save(revised: GymFile, out: cli.File, original: cli.File) {
+fn save(written: GymFile, plan: Plan, out: cli.File, original: cli.File) {
+  proved require describes(written, plan.request.gym) and books(written, plan.request.booked)
+
+  claim never uses files except [files.read, io.save]
+  claim before io.save(path, _, _) {
+    path == out.path()
+      and last io.is_same_file(first, second) returned false
+      and first == path
+      and second == original.path()
+  }
+
+  // What's saved is the gym with the plan's schedule.
+  claim before io.save(_, bytes, _) {
+    last GymFile.to_text(file) returned text
+      and bytes == text.bytes
+      and describes(file, plan.request.gym)
+      and books(file, plan.schedule)
+  }
+
+  claim if succeeds { io.save returned _ }
+
   is_original = io.is_same_file(out.path(), original.path()) catch e {
     fail Refusal { message: "{e}" }
   }
@@ -89,7 +114,8 @@ fn save(revised: GymFile, out: cli.File, original: cli.File) {
     fail Refusal { message: "--out would replace the gym's own file" }
   }
 
-  io.save(out.path(), revised.to_text()) catch e { fail OutputLost { message: "{e}" } }
+  text = saving.revised(written, plan).to_text()
+  io.save(out.path(), text) catch e { fail OutputLost { message: "{e}" } }
 }
 
 fn run(command: Command) -> Answer {
