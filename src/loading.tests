@@ -1,3 +1,5 @@
+import ./drawn_gyms
+
 const evening: Str = embed "../examples/evening.json"
 
 // Loads the example with one piece of its text replaced, and returns why it was refused.
@@ -57,4 +59,35 @@ test "there has to be a room, and a fan has to have a stage" {
   expect load(GymFile { ..file, fans: [gym_file.Fan { name: "Roof", stages: [] }] }) fails Refusal {
     message: `fan "Roof" has no stages`,
   }
+}
+
+test "a duct that's off by one in any gym file is refused, with one of its rooms" (
+  seed: u64,
+  choice: u16,
+) {
+  var file = drawn_gyms.draw(seed)
+  expect load(file) succeeds
+
+  // A stage of 0 stands for the constant ducts.
+  var ducts = List.filled_by(file.ducts.size, at => (0, 0, at))
+  for at, fan in file.fans {
+    for below, stage in fan.stages {
+      ducts.append(List.filled_by(stage.ducts.size, duct => (at, below + 1, duct)))
+    }
+  }
+
+  if ducts.is_empty() { return }
+  (fan, stage, at) = ducts[Int(choice) % ducts.size]
+  edit duct = if stage == 0 { file.ducts[at] } else { file.fans[fan].stages[stage - 1].ducts[at] }
+  duct.m3_per_hour += 1
+  ends = [copy duct.from, copy duct.to]
+
+  room = try file.rooms.first_where(room => ends.has(room.name))
+  condition = if stage == 0 { "" } else { " with \"{file.fans[fan].name}\" in stage {stage}" }
+  _ = load(file) catch e {
+    expect e.message.starts_with("the airflows in \"{room.name}\" don't balance{condition}: ")
+    return
+  }
+
+  panic("the file was accepted")
 }
