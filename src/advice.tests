@@ -1,4 +1,10 @@
+import ./drawn_gyms
+import ./gym_file { GymFile, Time }
+import ./loading
+import ./planner { Remedy }
+import ./saving
 import ./samples { Booking, Sketch }
+import ./day
 
 test "a cap comes with a warning if a smaller turnout fails" {
   bookings: List<Booking> = [Booking { people: 9 }, Booking { people: 10, gap: 15, minutes: 10 }]
@@ -9,4 +15,84 @@ test "a cap comes with a warning if a smaller turnout fails" {
     `Limit "Class 1" at 10:10 to 2, down from 9.`,
     "  Careful: with a turnout of 1, the fans react differently and the day fails.",
   ]
+}
+
+fn time(word: Str) -> Time {
+  Time { minute: clock.parse(word.trim_chars(ascii_set(".,"))) else panic("it's a time") }
+}
+
+fn number(word: Str) -> Int {
+  word.trim_chars(ascii_set(".,")).to_int() else panic("it's whole")
+}
+
+// Edits the file as a manager would, from the printed advice alone.
+fn followed(take file: GymFile, advice: Str) -> GymFile {
+  for line in advice.lines() {
+    [verb, name, rest] = line.trim().split('"').list() else continue
+    if verb == "Run " {
+      ["in", "stage", stage, "from", from, "until", until] =
+        rest.words().list() else panic("a start")
+      edit fan = file.fans.first_where(fan => fan.name == name) else panic("the fan exists")
+      fan.starts.push(gym_file.Run { from: time(from), until: time(until), stage: number(stage) })
+      continue
+    }
+
+    edit class = file.classes.first_where(class => class.name == name) else panic("it's booked")
+    match (verb, rest.words().list()) {
+      ("Move ", ["at", from, "to", to, distance, "minutes", direction]) => {
+        sign = if direction == "later." { 1 } else { -1 }
+        expect class.start == time(from)
+        expect time(to).minute == class.start.minute + sign * number(distance)
+        class.start = time(to)
+      }
+      ("Limit ", ["at", start, "to", cap, "down", "from", booked, ..]) => {
+        expect class.start == time(start) and class.people == number(booked)
+        expect line.contains("can't run") == (number(cap) == 0)
+        class.people = number(cap)
+      }
+      else => panic("that's all the advice there is")
+    }
+  }
+
+  file
+}
+
+fn passes(file: GymFile) -> Bool {
+  (gym, schedule) = loading.load(file)
+  day.passes(gym, schedule)
+}
+
+test "following the printed advice for any gym file gives the saved file, which passes" (
+  seed: u64,
+  without: Remedy?,
+) {
+  set_time_limit(120s)
+  written = drawn_gyms.draw(seed)
+  (gym, booked) = loading.load(written)
+  request = plan.Request { gym, booked, max_move: 15 }
+  remedies = Remedy.all.filter(remedy => remedy is :caps or without != remedy)
+  found = try planner.suggest(request, remedies)
+  revised = followed(written, describe(found))
+  expect revised == gym_file.parse(saving.revised(written, found).to_text())
+  expect passes(revised)
+
+  for at, class in written.classes {
+    move = (revised.classes[at].start.minute - class.start.minute).abs()
+    expect move % 5 == 0 and move <= if remedies.has(:breaks) and not class.fixed { 15 } else { 0 }
+    if revised.classes[at].people != class.people {
+      var fuller = copy revised
+      fuller.classes[at].people += 1
+      expect not passes(fuller)
+    }
+  }
+
+  for at, fan in written.fans {
+    added = revised.fans[at].starts[fan.starts.size..]
+    expect remedies.has(:fans) or added.is_empty()
+    expect added.all(run => written.opens.minute <= run.from.minute)
+    expect added.all(run => run.until.minute <= written.closes.minute)
+    for next in 1..added.size {
+      expect added[next].from.minute - added[next - 1].until.minute >= 30
+    }
+  }
 }

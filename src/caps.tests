@@ -1,4 +1,7 @@
+import ./drawn_gyms
+import ./loading
 import ./samples { Booking, Sketch }
+import ./gym_file
 
 test "with timers, every turnout below a cap passes too" (sketch: Sketch) {
   request = Request {
@@ -13,6 +16,17 @@ test "with timers, every turnout below a cap passes too" (sketch: Sketch) {
       expect day.passes(request.gym, with_people(plan.schedule, at, people))
     }
   }
+}
+
+test "with timers, so does any mix of smaller turnouts, in any gym file" (seed: u64, absent: [u8]) {
+  (gym, booked) = loading.load(gym_file.GymFile { ..drawn_gyms.draw(seed), control: :timers })
+  request = Request { gym, booked, max_move: 0 }
+  var schedule = cut_until_passing(request, booked).schedule
+  for at, count in absent.first_items(booked.classes.size) {
+    schedule.classes[at].people -= Int(count) % (schedule.classes[at].people + 1)
+  }
+
+  expect day.passes(gym, schedule)
 }
 
 test "with sensors, a turnout that's too small to start the fan is found" {

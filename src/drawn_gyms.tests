@@ -67,7 +67,7 @@ fn fan(edit rng: Rng, file: GymFile, name: Str) -> Fan {
 fn add_classes(edit rng: Rng, edit file: GymFile, room: Str) {
   var start = Int(file.opens.minute)
   for _ in 0..between(edit rng, 0, 3) {
-    if rng.below(3) > 0 { start += between(edit rng, 1, 20) }
+    start += [0, between(edit rng, 1, 20), between(edit rng, 1, 90)][rng.below(3)]
     if start >= file.closes.minute { return }
     minutes = min(between(edit rng, 1, 40), file.closes.minute - start)
     file.classes.push(Class {
@@ -86,7 +86,7 @@ fn add_classes(edit rng: Rng, edit file: GymFile, room: Str) {
 
 pub fn draw(seed: u64) -> GymFile {
   var rng = random.new(seed)
-  length = between(edit rng, 30, 120)
+  length = between(edit rng, 30, 200)
   opens = [0, 587, 24 * 60 - length][rng.below(3)]
   rooms = some_of(edit rng, room_names, 1)
   var file = GymFile {
