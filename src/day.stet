@@ -53,6 +53,8 @@ pub fn run(gym: Gym, schedule: Schedule) -> Day {
         * amount_per_minute
   }
 
+  claim result.is_within(gym.limit_ppm) == equations.stays_within_limit(gym, schedule)
+
   // No room is ever cleaner than outdoors.
   claim every samples in result.rooms {
     every sample in samples { gym.outdoor_ppm * 1000 <= sample.first <= sample.peak }
@@ -102,6 +104,7 @@ pub fn run(gym: Gym, schedule: Schedule) -> Day {
     proof timetable.breaths_add_up(schedule.classes, minute)
   }
 
+  proof peaks_decide(gym, schedule, day)
   day
 }
 
@@ -296,9 +299,7 @@ pub fn Day.is_within(self, limit_ppm: Ppm) -> Bool {
 pub fn passes(gym: Gym, schedule: Schedule) -> Bool {
   claim result == equations.stays_within_limit(gym, schedule)
 
-  outcome = run(gym, schedule)
-  proof peaks_decide(gym, schedule, outcome)
-  outcome.is_within(gym.limit_ppm)
+  run(gym, schedule).is_within(gym.limit_ppm)
 }
 
 proof fn peaks_decide(gym: Gym, schedule: Schedule, outcome: Day) {

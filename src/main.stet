@@ -6,6 +6,7 @@ import ./advice
 import ./comparison
 import ./curves
 import ./day
+import ./equations
 import ./fans { Control }
 import ./gym_file { GymFile, Refusal }
 import ./loading
@@ -54,6 +55,12 @@ fn read_gym(file: cli.File, control: Control?) -> GymFile {
 }
 
 fn simulate_day(file: cli.File, options: Simulate) -> Answer {
+  // The exit code says whether the day that was loaded stays within its limit.
+  claim if succeeds {
+    last loading.load returned loaded
+      and (result.exit_code == 0) == equations.stays_within_limit(loaded.0, loaded.1)
+  }
+
   (gym, schedule) = loading.load(read_gym(file, options.control))
   outcome = day.run(gym, schedule)
   Answer {

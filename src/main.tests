@@ -101,3 +101,19 @@ test "the gym's own file is never replaced, and a save that fails is reported" w
     expect run_command("suggest gym.json --only caps --out nowhere/plan.json").exit_code == 3
   })
 }
+
+// Ten people exhale 540 liters in half an hour, which takes this sealed room to 3,100 ppm.
+const cellar: Str = embed "../test/cellar.json"
+
+test "one ppm over the limit for a moment is reported, and exactly at it passes" with scenarios {
+  (limit, exit_code, air, verdict) = each(
+    ("3100", 0, "3100  ok\n", "\nEvery room stays within the limit.\n"),
+    ("3099", 1, "3100  1 min over\n", "\nOver the limit: Cellar.\n"),
+  )
+
+  with_gym(cellar.replace("3100", limit), () => {
+    result = run_command("simulate gym.json")
+    expect result.exit_code == exit_code
+    expect result.stdout.contains(air) and result.stdout.ends_with(verdict)
+  })
+}

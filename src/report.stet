@@ -99,6 +99,10 @@ fn bar(gym: Gym, level_ppm: Int) -> Text {
 }
 
 fn verdict(gym: Gym, outcome: Day) -> Text {
+  proved require outcome.rooms.size == gym.building.rooms.size
+
+  claim result.starts_with("Every room stays") == outcome.is_within(gym.limit_ppm)
+
   var stale = List<Text>()
   for at, room in gym.building.rooms {
     if minutes_over(gym, outcome.rooms[at]) > 0 { stale.push(room.name) }
