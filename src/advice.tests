@@ -17,6 +17,19 @@ test "a cap comes with a warning if a smaller turnout fails" {
   ]
 }
 
+test "the warning goes with its own class, wherever that's listed" {
+  bookings: List<Booking> = [Booking { people: 9 }, Booking { people: 10, gap: 15, minutes: 10 }]
+  sketch = Sketch { door: 0, control: :sensors, limit: 1300, bookings }
+  var booked = sketch.schedule()
+  booked.classes.reverse()
+  request = plan.Request { gym: sketch.gym(), booked, max_move: 0 }
+  capped = try Plan.of(request, caps.with_people(request.booked, 1, 2))
+  expect cap_lines(capped) == [
+    `Limit "Class 1" at 10:10 to 2, down from 9.`,
+    "  Careful: with a turnout of 1, the fans react differently and the day fails.",
+  ]
+}
+
 fn time(word: Str) -> Time {
   Time { minute: clock.parse(word.trim_chars(ascii_set(".,"))) else panic("it's a time") }
 }

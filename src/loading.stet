@@ -248,6 +248,9 @@ fn load_controller(file: GymFile, fan: gym_file.Fan) -> Controller? {
 
 fn load_runs(fan: gym_file.Fan, runs: [gym_file.Run]) -> List<Run> {
   claim if succeeds { meaning.are_runs(runs, result) }
+  claim if succeeds {
+    every run in result { fans.is_valid_run(run, fan.stages.size) }
+  }
 
   runs.map(run => {
     subject = "the run of fan \"{fan.name}\" from {run.from}"

@@ -38,6 +38,8 @@ table Mistake  | old_text: Str       | new_text: Str       | message: Str {
   no_threshold | `"on_ppm": 900,`    | ""                  | "needs on_ppm and off_ppm"
   no_band      | `"off_ppm": 700`    | `"off_ppm": 900`    | "an off_ppm below its on_ppm"
   unordered    | `"on_ppm": 900`     | `"on_ppm": 1300`    | "higher on_ppm than stage 1"
+  lower_off    | `"off_ppm": 1000`   | `"off_ppm": 699`    | "an off_ppm that's no lower"
+  stage_zero   | `"stage": 1`        | `"stage": 0`        | "needs a stage from 1 to 2"
   backward_run | `"20:30"`           | `"19:00"`           | "has to end after it starts"
   high_stage   | `"stage": 1`        | `"stage": 2`        | "needs a stage from 1 to 1"
   lost_class   | `"room": "Yoga"`    | `"room": "Pool"`    | `class "Stretch" names "Pool"`
@@ -90,4 +92,13 @@ test "a duct that's off by one in any gym file is refused, with one of its rooms
   }
 
   panic("the file was accepted")
+}
+
+test "an off_ppm is refused by itself too, if the fan has no sensors" {
+  var file = gym_file.parse(evening)
+  file.fans[1].sensors = []
+  file.fans[1].stages[0].on_ppm = none
+  expect load(file) fails Refusal {
+    message: `fan "Yoga fan" has an on_ppm or an off_ppm, but no sensors`,
+  }
 }

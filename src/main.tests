@@ -117,3 +117,20 @@ test "one ppm over the limit for a moment is reported, and exactly at it passes"
     expect result.stdout.contains(air) and result.stdout.ends_with(verdict)
   })
 }
+
+test "no class moves by more than half an hour, unless that's allowed" with scenarios {
+  // A fixed class fills the cellar just before this one, and only a break of 35 minutes clears it.
+  later = `{"name": "Late", "room": "Cellar", "start": "9:30", "minutes": 30, "people": 10, "effort": "hard"}`
+  gym = cellar
+    .replace(`"closes": "9:30"`, `"closes": "12:00"`)
+    .replace(
+      `"limit_ppm": 3100`,
+      `"limit_ppm": 1860, "doors": [{"between": ["Cellar", "outside"], "m3_per_hour": 600}]`,
+    )
+    .replace(`"hard"}`, "\"hard\", \"fixed\": true}, {later}")
+  with_gym(gym, () => {
+    expect run_command("suggest gym.json --only breaks").exit_code == 1
+    expect run_command("suggest gym.json --only breaks --max-move 35").stdout
+      .contains("35 minutes later")
+  })
+}

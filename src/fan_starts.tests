@@ -1,0 +1,46 @@
+import ./building { Building }
+import ./fans { Control, Controller, Fan }
+import ./samples { Booking, Sketch }
+
+// A class in the studio from 10:10 until 10:40, and two fans. Only the second one watches it.
+fn watched_class(control: Control) -> Request {
+  sketch = Sketch { control, limit: 3000, bookings: [Booking { people: 5 }] }
+  var gym = sketch.gym()
+  roof = copy gym.building.fans[0]
+  some(controller) = roof.controller else panic("a sketch's fan has a sensor")
+  other = Fan { ..roof, controller: Controller { ..controller, rooms: [1] } }
+  gym.building = Building.new(gym.building.rooms, gym.building.constant_flows, [
+    other,
+    roof,
+  ]) catch _ {
+    panic("a sketch's flows balance")
+  }
+
+  Request { gym, booked: Schedule { ..sketch.schedule(), fan_starts: [[], []] }, max_move: 0 }
+}
+
+const all_day = Run { from: 600, until: 750, stage: 2 }
+
+test "a start that isn't needed only stays for a capped class that the fan's sensors watch" {
+  request = watched_class(each(Control.all))
+  var schedule = Schedule { ..request.booked, fan_starts: [[all_day], [all_day]] }
+  is_capped = each(false, true)
+  if is_capped { schedule.classes[0].people = 4 }
+  var plan = try Plan.of(request, schedule)
+  while trim(edit plan) {}
+
+  is_kept = is_capped and request.gym.control is :sensors
+  expect plan.schedule.fan_starts
+    == [[], if is_kept { [Run { from: 610, until: 640, stage: 2 }] } else { [] }]
+}
+
+test "a start is slowed to a lower stage if that will do" {
+  // A run of five minutes can't be shortened. The class adds 450 ppm with no fan, and 398 in
+  // stage 1.
+  sketch = Sketch { door: 0, limit: 800, bookings: [Booking { minutes: 5 }] }
+  request = Request { gym: sketch.gym(), booked: sketch.schedule(), max_move: 0 }
+  fast = Run { from: 610, until: 615, stage: 2 }
+  var plan = try Plan.of(request, Schedule { ..request.booked, fan_starts: [[fast]] })
+  expect trim(edit plan)
+  expect plan.schedule.fan_starts == [[Run { ..fast, stage: 1 }]]
+}
