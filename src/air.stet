@@ -88,9 +88,7 @@ pub fn Air.step(edit self, flows: [Flow], exhaled: [Int]) {
     == (old @amounts).sum() + old @vented + exhaled.sum() * amount_per_liter
 
   for at, flow in flows {
-    invariant @amounts.size == old @amounts.size
     invariant @amounts.sum() + @vented == (old @amounts).sum() + old @vented
-    invariant @vented == old @vented + escaping(flows[..at], @levels)
     invariant every room in 0..@amounts.size {
       @amounts[room]
         == (old @amounts)[room]
@@ -123,9 +121,6 @@ pub fn Air.step(edit self, flows: [Flow], exhaled: [Int]) {
   }
 
   for room, liters in exhaled {
-    invariant @amounts.size == mixed.size and @levels.size == mixed.size
-    invariant @amounts.sum() == mixed.sum() + exhaled[..room].sum() * amount_per_liter
-    invariant every later in room..mixed.size { @amounts[later] == mixed[later] }
     invariant every done in 0..room {
       @amounts[done] == mixed[done] + exhaled[done] * amount_per_liter
         and @levels[done] == @amounts[done] / (@volumes[done] * steps_per_hour)
@@ -149,11 +144,10 @@ proof fn mixing_evens_out(flows: [Flow], levels: [Int], room: Int, amount: Int, 
     if every level in levels { level <= worst } { mixed / capacity <= worst }
   } by {
     arrivals_are_no_worse(flows, levels, room, worst)
-    prove (capacity - drawn_from(flows, room)) * (worst - levels[room]) >= 0
-    prove mixed < (worst + 1) * capacity
-  }
 
-  prove arriving(flows, levels, room) >= 0
+    // The air that's swapped in is no worse than `worst`, and nor is the air that stays.
+    prove (capacity - drawn_from(flows, room)) * (worst - levels[room]) >= 0
+  }
 }
 
 proof fn arrivals_are_no_worse(flows: [Flow], levels: [Int], room: Int, worst: Int) {
@@ -163,6 +157,5 @@ proof fn arrivals_are_no_worse(flows: [Flow], levels: [Int], room: Int, worst: I
 
   if flows.last() is some(last) {
     arrivals_are_no_worse(flows[..flows.size - 1], levels, room, worst)
-    prove load_of(last, levels) <= last.rate * worst
   }
 }

@@ -171,8 +171,6 @@ fn Simulation.set_fans(edit self, gym: Gym, schedule: Schedule, minute: Minute) 
   claim @state() == equations.with_fans_set(gym, schedule, (old self).state(), minute)
 
   for at, fan in gym.building.fans {
-    invariant @fits(gym)
-    invariant every later in at..@sensed.size { @sensed[later] == (old @sensed)[later] }
     invariant every done in 0..at {
       @sensed[done] == equations.sensed_by(gym, done, (old @sensed)[done], @readings)
         and @stages[done] == equations.stage_of(gym, schedule, done, @sensed[done], minute)
@@ -204,7 +202,6 @@ fn Simulation.run_minute(edit self, gym: Gym, schedule: Schedule, minute: Minute
   })
 
   for step in 0..air.steps_per_minute {
-    invariant @fits(gym) and @stages == old @stages and samples.size == gym.building.rooms.size
     invariant @state() == state_at(gym, schedule, elapsed, step)
     invariant @total() == (old self).total() + exhaled.sum() * step * air.amount_per_liter
     invariant every room, sample in samples {
@@ -264,11 +261,6 @@ proof fn is_one_step(gym: Gym, classes: [Class], minute: Int, was: Simulation, n
   }
 
   claim now.state() == equations.stepped(gym, classes, was.state(), minute)
-
-  prove was.indoor.levels == range_list(0, gym.building.rooms.size)
-    .map(room => equations.level_in(gym, was.indoor.amounts, room))
-  prove now.indoor.amounts == equations.stepped(gym, classes, was.state(), minute).amounts
-  prove now.readings == equations.stepped(gym, classes, was.state(), minute).readings
 }
 
 // A fan with no sensor stays on its timer under sensor control.
@@ -311,15 +303,6 @@ proof fn peaks_decide(gym: Gym, schedule: Schedule, outcome: Day) {
 
   claim equations.stays_within_limit(gym, schedule) == every samples in outcome.rooms {
     every sample in samples { sample.peak <= gym.limit_ppm * 1000 }
-  }
-
-  prove every room in 0..gym.building.rooms.size {
-    every elapsed in 0..gym.hours.closes - gym.hours.opens {
-      (outcome.rooms[room][elapsed].peak <= gym.limit_ppm * 1000)
-        == every step in 0..air.steps_per_minute + 1 {
-          ppb_at(gym, schedule, room, elapsed, step) <= gym.limit_ppm * 1000
-        }
-    }
   }
 }
 

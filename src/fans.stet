@@ -120,8 +120,6 @@ pub fn Fan.sensed_stage(self, current: Size, readings: [Int]) -> Size {
       readings.get(seen) is some(ppb) and ppb <= highest
     }
 
-    invariant highest == 0 or any seen in controller.rooms { readings.get(seen) == highest }
-
     highest = max(highest, readings[room])
   }
 

@@ -93,7 +93,6 @@ fn load_building(file: GymFile) -> Building {
 
   flows = load_constant_flows(file)
   loaded_fans = file.fans.map(fan => load_fan(file, fan))
-  prove meaning.has_clear_names(file.rooms)
   prove every at, room in file.rooms {
     building.is_unbalanced(at, flows, loaded_fans) == meaning.is_unbalanced(file, room.name)
   } by {

@@ -143,20 +143,6 @@ pub proof fn balance_carries_over(file: GymFile, flows: [Flow], loaded: [fans.Fa
   name = file.rooms[at].name
   doors_balance(file.doors, name)
   surpluses_agree(file.rooms, file.ducts + both_ways(file.doors), flows, at)
-  prove surplus(flows, at) == surplus_in(file.ducts, name)
-  prove every fan in 0..loaded.size {
-    every stage in 0..loaded[fan].stages.size {
-      surplus(loaded[fan].stages[stage].flows, at)
-        == surplus_in(file.fans[fan].stages[stage].ducts, name)
-    }
-  } by {
-    surpluses_agree(
-      file.rooms,
-      file.fans[fan].stages[stage].ducts,
-      loaded[fan].stages[stage].flows,
-      at,
-    )
-  }
 }
 
 proof fn doors_balance(doors: [Door], name: Str) {
@@ -174,7 +160,6 @@ proof fn surpluses_agree(rooms: [Room], ducts: [Duct], flows: [Flow], at: Int) {
     last = ducts.size - 1
     surpluses_agree(rooms, ducts[..last], flows[..last], at)
     prove (flows[last].to is :room(to) and to == at) == (ducts[last].to == rooms[at].name)
-    prove (flows[last].from is :room(from) and from == at) == (ducts[last].from == rooms[at].name)
   }
 }
 
@@ -182,43 +167,4 @@ pub proof fn has_one_gym(file: GymFile, a: Gym, b: Gym) {
   require describes(file, a) and describes(file, b)
 
   claim a == b
-
-  prove a.building.rooms == b.building.rooms
-
-  has_one_list_of_flows(
-    file.rooms,
-    file.ducts + both_ways(file.doors),
-    a.building.constant_flows,
-    b.building.constant_flows,
-  )
-  prove every at, written in file.fans { a.building.fans[at] == b.building.fans[at] } by {
-    has_one_fan(file.rooms, written, a.building.fans[at], b.building.fans[at])
-  }
-}
-
-proof fn has_one_fan(rooms: [Room], written: gym_file.Fan, a: fans.Fan, b: fans.Fan) {
-  require is_fan(rooms, written, a) and is_fan(rooms, written, b)
-
-  claim a == b
-
-  prove a.timer == b.timer
-  prove a.controller == b.controller
-  prove every at, stage in written.stages { a.stages[at] == b.stages[at] } by {
-    has_one_list_of_flows(rooms, stage.ducts, a.stages[at].flows, b.stages[at].flows)
-  }
-}
-
-proof fn has_one_list_of_flows(rooms: [Room], ducts: [Duct], a: [Flow], b: [Flow]) {
-  require are_flows(rooms, ducts, a) and are_flows(rooms, ducts, b)
-
-  claim a == b
-}
-
-pub proof fn has_one_schedule(file: GymFile, a: Schedule, b: Schedule) {
-  require books(file, a) and books(file, b)
-
-  claim a == b
-
-  prove a.classes == b.classes
-  prove every at, runs in a.fan_starts { runs == b.fan_starts[at] }
 }

@@ -20,8 +20,5 @@ pub proof fn loads_as_saved(file: GymFile, gym: Gym, schedule: Schedule) {
 
   claim if loading.load(file) returns loaded { loaded.0 == gym and loaded.1 == schedule }
 
-  if loading.load(file) returns loaded {
-    meaning.has_one_gym(file, loaded.0, gym)
-    meaning.has_one_schedule(file, loaded.1, schedule)
-  }
+  if loading.load(file) returns loaded { meaning.has_one_gym(file, loaded.0, gym) }
 }

@@ -83,10 +83,6 @@ pub proof fn breaths_add_up(classes: [Class], minute: Int) {
   claim classes.sum(class => breath_before(class, minute + 1))
     == classes.sum(class => breath_before(class, minute))
       + classes.sum(class => breath(class, minute))
-
-  prove every class in classes {
-    breath_before(class, minute + 1) == breath_before(class, minute) + breath(class, minute)
-  }
 }
 
 // Returns the liters an hour that are breathed out in each room during this minute.
