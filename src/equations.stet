@@ -1,6 +1,7 @@
 // The day as plain equations. They never run: `day.run` is proved to give just what they do.
 //
-// They share no code with it, so that a slip in one can't change both.
+// They share only constants with it, so that a slip in the code can't change both. equations.tests
+// checks them, and the constants, against a finer model.
 import ./air { amount_per_liter, ppb_per_ppm, steps_per_hour, steps_per_minute }
 import ./airflow { drawn_from }
 import ./building
