@@ -15,7 +15,7 @@
 2. A class that I marked as fixed never moves.
 3. Airflows that don't balance are refused, whichever stages the fans are in, and I'm told the room.
 4. A plan is one that I can run: no room is double-booked, and no class is dropped, shortened,
-   enlarged, or pushed outside opening hours.
+   enlarged, or pushed outside opening hours. My own fan starts stay.
 5. Carbon dioxide is never made up or lost: what's exhaled is in a room, or has gone outside.
 6. Under sensor control, a fan reacts to what the lagging sensor reads, and not to the air itself.
 7. Nobody is turned away from a class that has air for one more.
@@ -23,6 +23,7 @@
 ## Other rules
 - The air moves in steps of 5 seconds, so a room whose air can be replaced faster is refused.
 - Fans choose their stages once a minute. A fan with no sensors keeps its timer under sensor control.
+- A fan compares whole ppm, rounded down, so the CSV can show a reading at `on_ppm` before it starts.
 - Where timer runs, starts or the sensors ask for different stages, the highest wins.
 - A higher stage needs a higher `on_ppm`, and an `off_ppm` that's no lower.
 - A minute is over the limit if any moment of it is. Levels are shown rounded up.
