@@ -30,6 +30,28 @@ test "the warning goes with its own class, wherever that's listed" {
   ]
 }
 
+test "classes with one name are told apart by their rooms and their booked times" {
+  bookings: List<Booking> = [Booking {}, Booking {}, Booking { is_next_door: true }]
+  sketch = Sketch { studio: 300, next_door: 300, door: 900, leak: 900, limit: 3000, bookings }
+  var booked = sketch.schedule()
+  for edit class in booked.classes { class.name = "Spin" }
+  request = plan.Request { gym: sketch.gym(), booked, max_move: 30 }
+
+  // The first class takes the second's time, and leaves its own to the one next door.
+  var schedule = caps.with_people(caps.with_people(request.booked, 0, 4), 2, 5)
+  for at in 0..2 { schedule.classes[at].start += 30 }
+  changed = try Plan.of(request, schedule)
+  expect move_lines(changed) == [
+    `Move "Spin" at 10:10 in "Studio" to 10:40, 30 minutes later.`,
+    `Move "Spin" at 10:40 in "Studio" to 11:10, 30 minutes later.`,
+  ]
+
+  expect cap_lines(changed) == [
+    `Limit "Spin" at 10:10 in "Studio" (now at 10:40) to 4, down from 10.`,
+    `Limit "Spin" at 10:10 in "Next door" to 5, down from 10.`,
+  ]
+}
+
 fn time(word: Str) -> Time {
   Time { minute: clock.parse(word.trim_chars(ascii_set(".,"))) else panic("it's a time") }
 }
