@@ -60,11 +60,24 @@ fn number(word: Str) -> Int {
   word.trim_chars(ascii_set(".,")).to_int() else panic("it's whole")
 }
 
+// Looks a class up in the timetable as it was booked. Only one may fit the words.
+fn named_class(booked: GymFile, words: Str) -> Size {
+  fitting = List.filled_by(booked.classes.size, at => at).filter(at => {
+    class = booked.classes[at]
+    words.contains("\"{class.name}\" at {class.start}")
+      and (words.contains(" in \"{class.room}\"") or not words.contains(" in \""))
+  })
+
+  expect fitting.size == 1
+  fitting[0]
+}
+
 // Edits the file as a manager would, from the printed advice alone.
-fn followed(take file: GymFile, advice: Str) -> GymFile {
+fn followed(written: GymFile, advice: Str) -> GymFile {
+  var file = copy written
   for line in advice.lines() {
-    [verb, name, rest] = line.trim().split('"').list() else continue
-    if verb == "Run " {
+    if line.starts_with("  Run ") {
+      [_, name, rest] = line.split('"').list() else panic("a fan is named")
       ["in", "stage", stage, "from", from, "until", until] =
         rest.words().list() else panic("a start")
       edit fan = file.fans.first_where(fan => fan.name == name) else panic("the fan exists")
@@ -72,16 +85,19 @@ fn followed(take file: GymFile, advice: Str) -> GymFile {
       continue
     }
 
-    edit class = file.classes.first_where(class => class.name == name) else panic("it's booked")
-    match (verb, rest.words().list()) {
-      ("Move ", ["at", from, "to", to, distance, "minutes", direction]) => {
+    (subject, some(change)) = line.cut_text(" to ") else continue
+    at = named_class(written, subject)
+    edit class = file.classes[at]
+    match (subject.words().first() else "", change.words().list()) {
+      ("Move", [to, distance, "minutes", direction]) => {
         sign = if direction == "later." { 1 } else { -1 }
-        expect class.start == time(from)
         expect time(to).minute == class.start.minute + sign * number(distance)
         class.start = time(to)
       }
-      ("Limit ", ["at", start, "to", cap, "down", "from", booked, ..]) => {
-        expect class.start == time(start) and class.people == number(booked)
+      ("Limit", [cap, "down", "from", booked, ..]) => {
+        expect class.people == number(booked)
+        expect subject.ends_with("(now at {class.start})")
+          == (class.start != written.classes[at].start)
         expect line.contains("can't run") == (number(cap) == 0)
         class.people = number(cap)
       }

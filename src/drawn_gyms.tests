@@ -63,7 +63,7 @@ fn fan(edit rng: Rng, file: GymFile, name: Str) -> Fan {
   }
 }
 
-// A room's classes may be back to back, start at opening, or end at closing.
+// A room's classes may be back to back, start at opening, or end at closing. They share names.
 fn add_classes(edit rng: Rng, edit file: GymFile, room: Str) {
   var start = Int(file.opens.minute)
   for _ in 0..between(edit rng, 0, 3) {
@@ -71,7 +71,7 @@ fn add_classes(edit rng: Rng, edit file: GymFile, room: Str) {
     if start >= file.closes.minute { return }
     minutes = min(between(edit rng, 1, 40), file.closes.minute - start)
     file.classes.push(Class {
-      name: "Class {file.classes.size + 1}",
+      name: ["Spin", "Flow"][file.classes.size % 2],
       room,
       start: Time { minute: start },
       minutes,
