@@ -40,10 +40,18 @@ fn move_lines(plan: Plan) -> List<Text> {
     if class.start == booked.start { continue }
     direction = if class.start > booked.start { "later" } else { "earlier" }
     distance = "{(class.start - booked.start).abs()} minutes {direction}"
-    lines.push("Move {booked.label()} to {clock.show(class.start)}, {distance}.")
+    lines.push("Move {plan.request.gym.label(booked)} to {clock.show(class.start)}, {distance}.")
   }
 
   lines
+}
+
+// A class goes by its booked time, since its new one may be the time that another was booked for.
+fn class_label(plan: Plan, at: Size) -> Text {
+  booked = plan.request.booked.classes[at]
+  start = plan.schedule.classes[at].start
+  moved = if start == booked.start { "" } else { " (now at {clock.show(start)})" }
+  "{plan.request.gym.label(booked)}{moved}"
 }
 
 fn cap_lines(plan: Plan) -> List<Text> {
@@ -52,7 +60,7 @@ fn cap_lines(plan: Plan) -> List<Text> {
     booked = plan.request.booked.classes[at].people
     if class.people == booked { continue }
     remark = if class.people == 0 { ", so it can't run" } else { "" }
-    lines.push("Limit {class.label()} to {class.people}, down from {booked}{remark}.")
+    lines.push("Limit {class_label(plan, at)} to {class.people}, down from {booked}{remark}.")
     if caps.failing_turnout(plan, at) is some(people) {
       lines.push(
         "  Careful: with a turnout of {people}, the fans react differently and the day fails."

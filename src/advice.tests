@@ -12,7 +12,7 @@ test "a cap comes with a warning if a smaller turnout fails" {
   request = plan.Request { gym: sketch.gym(), booked: sketch.schedule(), max_move: 0 }
   capped = try Plan.of(request, caps.with_people(request.booked, 0, 2))
   expect cap_lines(capped) == [
-    `Limit "Class 1" at 10:10 to 2, down from 9.`,
+    `Limit "Class 1" at 10:10 in "Studio" to 2, down from 9.`,
     "  Careful: with a turnout of 1, the fans react differently and the day fails.",
   ]
 }
@@ -25,7 +25,7 @@ test "the warning goes with its own class, wherever that's listed" {
   request = plan.Request { gym: sketch.gym(), booked, max_move: 0 }
   capped = try Plan.of(request, caps.with_people(request.booked, 1, 2))
   expect cap_lines(capped) == [
-    `Limit "Class 1" at 10:10 to 2, down from 9.`,
+    `Limit "Class 1" at 10:10 in "Studio" to 2, down from 9.`,
     "  Careful: with a turnout of 1, the fans react differently and the day fails.",
   ]
 }
@@ -64,8 +64,7 @@ fn number(word: Str) -> Int {
 fn named_class(booked: GymFile, words: Str) -> Size {
   fitting = List.filled_by(booked.classes.size, at => at).filter(at => {
     class = booked.classes[at]
-    words.contains("\"{class.name}\" at {class.start}")
-      and (words.contains(" in \"{class.room}\"") or not words.contains(" in \""))
+    words.contains("\"{class.name}\" at {class.start} in \"{class.room}\"")
   })
 
   expect fitting.size == 1
@@ -76,6 +75,7 @@ fn named_class(booked: GymFile, words: Str) -> Size {
 fn followed(written: GymFile, advice: Str) -> GymFile {
   var file = copy written
   for line in advice.lines() {
+    if not line.has('"') { continue }
     if line.starts_with("  Run ") {
       [_, name, rest] = line.split('"').list() else panic("a fan is named")
       ["in", "stage", stage, "from", from, "until", until] =
@@ -85,7 +85,7 @@ fn followed(written: GymFile, advice: Str) -> GymFile {
       continue
     }
 
-    (subject, some(change)) = line.cut_text(" to ") else continue
+    (subject, some(change)) = line.cut_text(" to ") else panic("a move or a cap")
     at = named_class(written, subject)
     edit class = file.classes[at]
     match (subject.words().first() else "", change.words().list()) {

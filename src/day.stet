@@ -21,6 +21,11 @@ pub data Gym {
   limit_ppm: Ppm,
 }
 
+// Classes may share a name and a time, but not a room as well.
+pub fn Gym.label(self, class: Class) -> Text {
+  "\"{class.name}\" at {clock.show(class.start)} in \"{@building.rooms[class.room].name}\""
+}
+
 // What a plan may change. `fan_starts` has a list for each fan, which applies under either control.
 pub data Schedule { classes: List<Class>, fan_starts: List<List<Run>> }
 

@@ -284,8 +284,8 @@ fn check_timetable(gym: Gym, classes: [Class]) {
 
   conflict = timetable.find_conflict(classes, gym.hours) else return
   message = match conflict {
-    :outside_hours(at) => "{classes[at].label()} isn't within opening hours"
-    :double_booked(a, b) => "{classes[a].label()} and {classes[b].label()} overlap in \"{gym.building.rooms[classes[a].room].name}\""
+    :outside_hours(at) => "{gym.label(classes[at])} isn't within opening hours"
+    :double_booked(a, b) => "{gym.label(classes[a])} and {gym.label(classes[b])} overlap"
   }
 
   fail Refusal { message }

@@ -43,8 +43,8 @@ table Mistake  | old_text: Str       | new_text: Str       | message: Str {
   backward_run | `"20:30"`           | `"19:00"`           | "has to end after it starts"
   high_stage   | `"stage": 1`        | `"stage": 2`        | "needs a stage from 1 to 1"
   lost_class   | `"room": "Yoga"`    | `"room": "Pool"`    | `class "Stretch" names "Pool"`
-  late_class   | `"21:30"`           | `"19:59"`           | `"Slow flow" at 19:00 isn't within`
-  overlap      | `"17:50"`           | `"17:44"`           | `at 17:44 overlap in "Cycling"`
+  late_class   | `"21:30"`           | `"19:59"`           | `"Slow flow" at 19:00 in "Yoga" isn't within`
+  overlap      | `"17:50"`           | `"17:44"`           | `at 17:44 in "Cycling" overlap`
 }
 
 test "each mistake is refused, and named" {

@@ -25,9 +25,6 @@ pub data Class {
 
 pub fn Class.end(self) -> Int { @start + @minutes }
 
-// Classes may share a name, so this adds the time.
-pub fn Class.label(self) -> Text { "\"{@name}\" at {clock.show(@start)}" }
-
 pub data Hours { opens: Minute, closes: Minute } where opens < closes
 
 // Each number is a class's position in the timetable.

@@ -38,7 +38,7 @@ expect_exit 0 "$PROGRAM" --help
 expect_text out usage
 
 expect_exit 0 "$PROGRAM" suggest gym.json
-expect_text out 'Limit "Spin" at 09:00 to 4, down from 10.'
+expect_text out 'Limit "Spin" at 09:00 in "Cellar" to 4, down from 10.'
 
 expect_exit 0 "$PROGRAM" suggest gym.json --out plan.json
 expect_exit 0 "$PROGRAM" simulate plan.json

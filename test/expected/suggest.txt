@@ -3,11 +3,11 @@ Fan starts
   Run "Yoga fan" in stage 1 from 17:30 until 18:30.
 
 Breaks
-  Move "Stretch" at 17:30 to 17:15, 15 minutes earlier.
+  Move "Stretch" at 17:30 in "Yoga" to 17:15, 15 minutes earlier.
 
 Attendance caps
-  Limit "Power spin" at 17:50 to 17, down from 18.
-  Limit "Late spin" at 18:40 to 16, down from 20.
+  Limit "Power spin" at 17:50 in "Cycling" to 17, down from 18.
+  Limit "Late spin" at 18:40 in "Cycling" to 16, down from 20.
 
 The whole day, rerun with these changes:
 Fans on timers. Levels are ppm of CO2, and the limit is 1500.
