@@ -80,6 +80,13 @@ test "a fan runs only around the classes that need it, in the lowest stage that 
   expect runs[0].from >= 610 and runs[1].from - runs[0].until >= 30
 }
 
+test "a start doesn't stop the fan just before its timer starts it again" {
+  // The class is over at 10:20, and the timer starts at 10:30.
+  bookings: List<Booking> = [Booking { minutes: 10, people: 14 }]
+  request = Sketch { door: 0, has_timer: true, limit: 1200, bookings }.request()
+  expect planned(request, [:fans]).fan_starts == [[Run { from: 610, until: 630, stage: 2 }]]
+}
+
 test "a fan is started ahead of a slow sensor" {
   sketch = Sketch { control: :sensors, lag: 1800, bookings: [Booking {}] }
   request = sketch.request()
