@@ -87,6 +87,36 @@ test "a start doesn't stop the fan just before its timer starts it again" {
   expect planned(request, [:fans]).fan_starts == [[Run { from: 610, until: 630, stage: 2 }]]
 }
 
+// Returns each stretch for which the fan stops before it starts again, as its minute and length.
+fn pauses(request: Request, schedule: Schedule) -> List<(Int, Int)> {
+  // With nobody in the gym, no sensor starts the fan.
+  stages = day.run(request.gym, Schedule { ..schedule, classes: [] }).stages[0]
+  running = List.filled_by(stages.size, minute => minute).filter(minute => stages[minute] > 0)
+  var found = List<(Int, Int)>()
+  for at in 1..running.size {
+    stop = running[at - 1] + 1
+    if running[at] > stop { found.push((stop, running[at] - stop)) }
+  }
+
+  found
+}
+
+// These reach past both ends of a sketch's day.
+type StartTime = Int where 580 <= it <= 760
+
+test "a fan only pauses for under 30 minutes where it already did" (
+  sketch: Sketch,
+  own_starts: List<(StartTime, samples.Minutes)>,
+) {
+  var request = sketch.request()
+  for (from, minutes) in own_starts.first_items(3) {
+    request.booked.fan_starts[0].push(Run { from, until: from + minutes, stage: 1 })
+  }
+
+  own = pauses(request, request.booked)
+  for pause in pauses(request, planned(request)) { expect pause.1 >= 30 or own.has(pause) }
+}
+
 test "a fan is started ahead of a slow sensor" {
   sketch = Sketch { control: :sensors, lag: 1800, bookings: [Booking {}] }
   request = sketch.request()
