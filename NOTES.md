@@ -32,6 +32,7 @@
 - Classes move in steps of 5 minutes, earlier or later, and stay in their rooms. Instructors aren't
   known, so mark a class as fixed if its instructor can't move.
 - Advice names a class by its booked time and its room, and adds its new time if it has moved.
-- A suggested fan start only adds to the timer and the manager's own starts, and pauses for at least
-  30 minutes. Under sensor control it isn't trimmed during a capped class that the fan's sensors watch.
+- A suggested fan start only adds to the timer and the manager's own starts. It adds no pause of
+  under 30 minutes between any of these in opening hours, but a sensor may start the fan sooner.
+- Under sensor control, a start isn't trimmed during a capped class that the fan's sensors watch.
 - `--out` records the control that was used, and never replaces the gym's own file.

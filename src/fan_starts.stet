@@ -1,6 +1,7 @@
 // Finds fan starts. It first runs each fan that helps for the whole day, and once there's a plan,
 // trims those runs down to what the plan needs. The manager's own starts come first in each fan's
 // list, and are left alone.
+import ./clock { Minute }
 import ./day { Gym, Schedule }
 import ./fans { Run }
 import ./plan { Plan, Request }
@@ -79,10 +80,35 @@ fn adopt_first(edit plan: Plan, fan: Size, at: Size, versions: [List<Run>]) -> B
     if leaves_cap_to_sensor(plan, fan, runs[at], version) { continue }
     var proposal = plan.schedule
     proposal.fan_starts[fan] = runs[..at] + version + runs[at + 1..]
+    if adds_short_pause(plan.request, fan, proposal.fan_starts[fan]) { continue }
     if plan.adopt(proposal) { return true }
   }
 
   false
+}
+
+// A short pause that the manager already has is left alone.
+fn adds_short_pause(request: Request, fan: Size, starts: [Run]) -> Bool {
+  own = short_pauses(request.gym, fan, request.booked.fan_starts[fan])
+  short_pauses(request.gym, fan, starts).any(pause => not own.has(pause))
+}
+
+// Returns when each short pause begins and ends, between any of these starts and the timer's runs.
+fn short_pauses(gym: Gym, at: Size, starts: [Run]) -> List<(Minute, Minute)> {
+  fan = gym.building.fans[at]
+  var runs = copy starts
+  if fan.follows_timer(gym.control) { runs.extend(fan.timer) }
+  runs.retain(run => run.until > gym.hours.opens and run.from < gym.hours.closes)
+  runs.sort_by(run => run.from)
+
+  var pauses = List<(Minute, Minute)>()
+  var stop = runs.first()?.until else return pauses
+  for run in runs {
+    if 0 < run.from - stop < shortest_pause { pauses.push((stop, run.from)) }
+    stop = max(stop, run.until)
+  }
+
+  pauses
 }
 
 // A cap that counts on a sensor tripping in time tends to fail when fewer people come. So a fan

@@ -44,3 +44,24 @@ test "a start is slowed to a lower stage if that will do" {
   expect trim(edit plan)
   expect plan.schedule.fan_starts == [[Run { ..fast, stage: 1 }]]
 }
+
+test "the manager's own short pause isn't filled in" {
+  own: List<Run> = [
+    Run { from: 600, until: 605, stage: 1 },
+    Run { from: 615, until: 620, stage: 1 },
+  ]
+  booked = Schedule { classes: [], fan_starts: [own] }
+  request = Request { gym: Sketch {}.gym(), booked, max_move: 0 }
+  var plan = try Plan.of(request, Schedule { classes: [], fan_starts: [own + [all_day]] })
+  while trim(edit plan) {}
+  expect plan.schedule == request.booked
+}
+
+test "a pause of 30 minutes isn't short, and a timer only counts while the fan follows it" {
+  // The timer runs from 10:30 until 11:30.
+  starts: List<Run> = [Run { from: 719, until: 720, stage: 1 }, Run { ..all_day, from: 749 }]
+  timed = Sketch { has_timer: true }.gym()
+  expect short_pauses(timed, 0, starts) == [(690, 719), (720, 749)]
+  expect short_pauses(Gym { ..timed, control: :sensors }, 0, starts) == [(720, 749)]
+  expect short_pauses(timed, 0, [Run { ..all_day, from: 720 }]).is_empty()
+}

@@ -36,6 +36,11 @@ pub fn Fan.watts(self, stage: Size) -> Watts {
   if stage == 0 { 0 } else { @stages[stage - 1].watts }
 }
 
+// A fan with no sensor stays on its timer under sensor control.
+pub fn Fan.follows_timer(self, control: Control) -> Bool {
+  control is :timers or @controller is none
+}
+
 pub spec fn highest_run(runs: [Run], minute: Int) -> Int {
   claim result >= 0 and every run in runs {
     if run.from <= minute < run.until { result >= run.stage }

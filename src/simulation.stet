@@ -135,7 +135,6 @@ proof fn is_one_step(gym: Gym, classes: [Class], minute: Int, was: Simulation, n
   claim now.state() == equations.stepped(gym, classes, was.state(), minute)
 }
 
-// A fan with no sensor stays on its timer under sensor control.
 fn chosen_stage(fan: Fan, control: Control, sensed: Size, starts: [Run], minute: Minute) -> Size {
   // Starts always apply. Otherwise a fan obeys its sensors or its timer, and never both.
   claim result == match (control, fan.controller) {
@@ -144,7 +143,6 @@ fn chosen_stage(fan: Fan, control: Control, sensed: Size, starts: [Run], minute:
       max(fans.timed_stage(fan.timer, minute), fans.timed_stage(starts, minute))
   }
 
-  follows_sensor = control is :sensors and fan.controller is not none
-  usual = if follows_sensor { sensed } else { fans.timed_stage(fan.timer, minute) }
+  usual = if fan.follows_timer(control) { fans.timed_stage(fan.timer, minute) } else { sensed }
   max(usual, fans.timed_stage(starts, minute))
 }
