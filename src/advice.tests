@@ -30,6 +30,26 @@ test "the warning goes with its own class, wherever that's listed" {
   ]
 }
 
+test "a class that isn't capped gets the warning too" {
+  // The plan counts on the first class to start the fan, and takes all 13 people to do it in time.
+  first = Booking { minutes: 20, people: 13, effort: :light }
+  bookings: List<Booking> = [first, Booking { minutes: 20, people: 12 }]
+  sketch = Sketch { door: 0, control: :sensors, limit: 1400, bookings }
+  request = plan.Request { gym: sketch.gym(), booked: sketch.schedule(), max_move: 30 }
+  found = try planner.suggest(request, Remedy.all)
+  expect found.places_lost() == 0
+  expect not day.passes(request.gym, caps.with_people(found.schedule, 0, 12))
+  expect describe(found).contains("turnout of 12")
+}
+
+test "so does a day that needs no change" {
+  bookings: List<Booking> = [Booking { people: 2 }, Booking { people: 10, gap: 15, minutes: 10 }]
+  sketch = Sketch { door: 0, control: :sensors, limit: 1300, bookings }
+  request = plan.Request { gym: sketch.gym(), booked: sketch.schedule(), max_move: 0 }
+  advice = describe(try planner.suggest(request, Remedy.all))
+  expect advice.starts_with("Nothing needs to change.") and advice.contains("turnout of 1")
+}
+
 test "classes with one name are told apart by their rooms and their booked times" {
   bookings: List<Booking> = [Booking {}, Booking {}, Booking { is_next_door: true }]
   sketch = Sketch { studio: 300, next_door: 300, door: 900, leak: 900, limit: 3000, bookings }
