@@ -167,3 +167,29 @@ test "following the printed advice for any gym file gives the saved file, which 
     }
   }
 }
+
+test "each class in any gym file is warned about just if a smaller turnout fails" (seed: u64) {
+  set_time_limit(120s)
+  written = GymFile { ..drawn_gyms.draw(seed), control: :sensors }
+  (gym, booked) = loading.load(written)
+  request = plan.Request { gym, booked, max_move: 0 }
+  found = try planner.suggest(request, Remedy.all)
+  revised = saving.revised(written, found)
+  var failing = List<Int>()
+  for at, class in revised.classes {
+    var emptier = copy revised
+    for turnout in reverse 0..class.people {
+      emptier.classes[at].people = turnout
+      if passes(emptier) { continue }
+      failing.push(turnout)
+      break
+    }
+  }
+
+  warned = describe(found).lines().filter_map(line => {
+    turnout = try line.cut_text(" turnout of ").1
+    number(turnout.cut(' ').0)
+  })
+
+  expect warned == failing
+}
