@@ -4,9 +4,9 @@
 - **May a fixed class be capped?** The spec only says that it never moves, so yes.
 - **Where and when does the air limit apply?** In every room, at every moment from opening to
   closing, and to the air itself, not to what a lagging sensor reads. Exactly at the limit passes.
-- **Does a cap have to pass at every smaller turnout too?** The spec only asks for a rerun at the
-  cap. With sensors, fewer people can trip a fan later and so leave worse air. For now the cap
-  stands, with a warning. Only one capped class at a time is tried at smaller turnouts.
+- **Does a plan have to pass at every smaller turnout too?** The spec only asks for a rerun at the
+  cap. With sensors, fewer people can trip a fan later and so leave worse air. For now the plan
+  stands, with a warning. Only one class at a time is tried at smaller turnouts.
 - **Who should bear a cap?** For now, the class with the worst air. In a room that's hardly
   ventilated, that falls mostly on the last class, and it needn't give the highest total attendance.
 

@@ -5,15 +5,14 @@ import ./plan { Plan }
 import ./report
 
 pub fn describe(plan: Plan) -> Text {
-  gym = plan.request.gym
-  if plan.schedule == plan.request.booked {
-    return "Nothing needs to change.\n\n{report.describe_day(gym, plan.schedule)}"
-  }
+  warnings = section("Careful", warning_lines(plan))
+  rerun = report.describe_day(plan.request.gym, plan.schedule)
+  if plan.schedule == plan.request.booked { return "Nothing needs to change.\n\n{warnings}{rerun}" }
 
   changes = section("Fan starts", fan_lines(plan))
     + section("Breaks", move_lines(plan))
     + section("Attendance caps", cap_lines(plan))
-  "{changes}The whole day, rerun with these changes:\n{report.describe_day(gym, plan.schedule)}"
+  "{changes}{warnings}The whole day, rerun with these changes:\n{rerun}"
 }
 
 fn section(title: Str, lines: [Text]) -> Text {
@@ -61,11 +60,18 @@ fn cap_lines(plan: Plan) -> List<Text> {
     if class.people == booked { continue }
     remark = if class.people == 0 { ", so it can't run" } else { "" }
     lines.push("Limit {class_label(plan, at)} to {class.people}, down from {booked}{remark}.")
-    if caps.failing_turnout(plan, at) is some(people) {
-      lines.push(
-        "  Careful: with a turnout of {people}, the fans react differently and the day fails."
-      )
-    }
+  }
+
+  lines
+}
+
+// The day may count on any class to trip a sensor, whether or not it's capped.
+fn warning_lines(plan: Plan) -> List<Text> {
+  var lines = List<Text>()
+  for at in 0..plan.schedule.classes.size {
+    people = caps.failing_turnout(plan, at) else continue
+    turnout = "a turnout of {people} for {class_label(plan, at)}"
+    lines.push("With {turnout}, the fans react differently and the day fails.")
   }
 
   lines

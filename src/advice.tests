@@ -6,15 +6,22 @@ import ./saving
 import ./samples { Booking, Sketch }
 import ./day
 
+const capped_with_warning = """
+  Attendance caps
+    Limit "Class 1" at 10:10 in "Studio" to 2, down from 9.
+
+  Careful
+    With a turnout of 1 for "Class 1" at 10:10 in "Studio", the fans react differently and the day fails.
+
+  The whole day
+  """
+
 test "a cap comes with a warning if a smaller turnout fails" {
   bookings: List<Booking> = [Booking { people: 9 }, Booking { people: 10, gap: 15, minutes: 10 }]
   sketch = Sketch { door: 0, control: :sensors, limit: 1300, bookings }
   request = plan.Request { gym: sketch.gym(), booked: sketch.schedule(), max_move: 0 }
   capped = try Plan.of(request, caps.with_people(request.booked, 0, 2))
-  expect cap_lines(capped) == [
-    `Limit "Class 1" at 10:10 in "Studio" to 2, down from 9.`,
-    "  Careful: with a turnout of 1, the fans react differently and the day fails.",
-  ]
+  expect describe(capped).starts_with(capped_with_warning)
 }
 
 test "the warning goes with its own class, wherever that's listed" {
@@ -24,10 +31,7 @@ test "the warning goes with its own class, wherever that's listed" {
   booked.classes.reverse()
   request = plan.Request { gym: sketch.gym(), booked, max_move: 0 }
   capped = try Plan.of(request, caps.with_people(request.booked, 1, 2))
-  expect cap_lines(capped) == [
-    `Limit "Class 1" at 10:10 in "Studio" to 2, down from 9.`,
-    "  Careful: with a turnout of 1, the fans react differently and the day fails.",
-  ]
+  expect describe(capped).starts_with(capped_with_warning)
 }
 
 test "a class that isn't capped gets the warning too" {
@@ -95,7 +99,7 @@ fn named_class(booked: GymFile, words: Str) -> Size {
 fn followed(written: GymFile, advice: Str) -> GymFile {
   var file = copy written
   for line in advice.lines() {
-    if not line.has('"') { continue }
+    if not line.has('"') or line.starts_with("  With a turnout") { continue }
     if line.starts_with("  Run ") {
       [_, name, rest] = line.split('"').list() else panic("a fan is named")
       ["in", "stage", stage, "from", from, "until", until] =
@@ -175,20 +179,20 @@ test "each class in any gym file is warned about just if a smaller turnout fails
   request = plan.Request { gym, booked, max_move: 0 }
   found = try planner.suggest(request, Remedy.all)
   revised = saving.revised(written, found)
-  var failing = List<Int>()
+  var failing = List<(Int, Int)>()
   for at, class in revised.classes {
     var emptier = copy revised
     for turnout in reverse 0..class.people {
       emptier.classes[at].people = turnout
       if passes(emptier) { continue }
-      failing.push(turnout)
+      failing.push((at, turnout))
       break
     }
   }
 
   warned = describe(found).lines().filter_map(line => {
     turnout = try line.cut_text(" turnout of ").1
-    number(turnout.cut(' ').0)
+    (Int(named_class(written, line)), number(turnout.cut(' ').0))
   })
 
   expect warned == failing

@@ -80,7 +80,7 @@ pub fn restore_places(edit plan: Plan) -> Bool {
 }
 
 // With sensors, a smaller class can trip a fan later or not at all, and so leave worse air. Returns
-// the largest turnout below a class's cap that fails, when the other classes are full.
+// the largest turnout short of a full class that fails, when the other classes are full.
 pub fn failing_turnout(plan: Plan, at: Size) -> People? {
   // A turnout that's named does fail.
   claim if result is some(turnout) {

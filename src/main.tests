@@ -81,14 +81,19 @@ test "suggest exits with 1 if the allowed remedies aren't enough" with scenarios
   })
 }
 
+const stretch_warning = "Careful\n"
+  + `  With a turnout of 1 for "Stretch" at 17:15 in "Yoga", `
+  + "the fans react differently and the day fails.\n\n"
+
 test "a saved plan reruns to the day that was promised, under the same control" with scenarios {
-  control = each("timers", "sensors")
+  (control, warnings) = each(("timers", ""), ("sensors", stretch_warning))
   with_gym(evening, () => {
     promised = run_command("suggest gym.json --control {control} --out plan.json").stdout
     rerun = run_command("simulate plan.json")
     expect rerun.exit_code == 0 and rerun.stdout.starts_with("Fans on {control}")
     expect promised.ends_with(rerun.stdout)
-    expect run_command("suggest plan.json").stdout == "Nothing needs to change.\n\n{rerun.stdout}"
+    expect run_command("suggest plan.json").stdout
+      == "Nothing needs to change.\n\n{warnings}{rerun.stdout}"
   })
 }
 
