@@ -139,3 +139,16 @@ test "no class moves by more than half an hour, unless that's allowed" with scen
       .contains("35 minutes later")
   })
 }
+
+// Once "Early" is capped, four or five in "Late" let the fan stop, and it starts again too late.
+// Six or more keep it running.
+const slow_sensor: Str = embed "../test/slow_sensor.json"
+
+test "a class isn't capped if it passes when it's full, even if fewer would fail" with scenarios {
+  with_gym(slow_sensor, () => {
+    advice = run_command("suggest gym.json --only caps").stdout
+    expect advice.lines().filter(line => line.contains("Limit"))
+      == [`  Limit "Early" at 17:00 in "Studio" to 4, down from 6.`]
+    expect advice.contains(`With a turnout of 5 for "Late"`)
+  })
+}
