@@ -44,15 +44,19 @@ pub fn with_people(take schedule: Schedule, at: Size, people: People) -> Schedul
   schedule
 }
 
-// One more person in any capped class would put the day over the limit.
+// One more person in any capped class would put the day over the limit. With sensors, so would any
+// larger number that was booked.
 pub spec fn has_no_spare_place(plan: Plan) -> Bool {
   every at in 0..plan.schedule.classes.size { is_full(plan, at) }
 }
 
 spec fn is_full(plan: Plan, at: Int) -> Bool {
   people = plan.schedule.classes[at].people
-  people == plan.request.booked.classes[at].people
-    or not day.passes(plan.request.gym, with_people(plan.schedule, at, people + 1))
+  every more in people + 1..plan.request.booked.classes[at].people + 1 {
+    if more == people + 1 or plan.request.gym.control is :sensors {
+      not day.passes(plan.request.gym, with_people(plan.schedule, at, more))
+    }
+  }
 }
 
 // Offers each capped class one more place, and returns true if any could take it.
