@@ -18,7 +18,7 @@
    enlarged, or pushed outside opening hours. My own fan starts stay.
 5. Carbon dioxide is never made up or lost: what's exhaled is in a room, or has gone outside.
 6. Under sensor control, a fan reacts to what the lagging sensor reads, and not to the air itself.
-7. Nobody is turned away from a class that has air for one more.
+7. Nobody is turned away from a class if the plan passes with just its cap raised or lifted.
 
 ## Other rules
 - The air moves in steps of 5 seconds, so a room whose air can be replaced faster is refused.

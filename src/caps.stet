@@ -59,28 +59,69 @@ spec fn is_full(plan: Plan, at: Int) -> Bool {
   }
 }
 
-// Offers each capped class one more place, and returns true if any could take it.
+// Offers the capped classes more places, and returns true if any could take them.
 pub fn restore_places(edit plan: Plan) -> Bool {
   claim plan.request == (old plan).request
   claim if not result {
     plan.schedule == (old plan).schedule and has_no_spare_place(plan)
   }
 
+  if raise_caps(edit plan, reach: 1) { return true }
+
+  // With sensors, a larger class can start a fan sooner or keep it running, and so pass where a
+  // smaller one fails. That takes a rerun for every number, so it comes last.
+  plan.request.gym.control is :sensors and raise_caps(edit plan, reach: Int.max_value())
+}
+
+spec fn is_full_within(plan: Plan, at: Int, reach: Int) -> Bool {
+  people = plan.schedule.classes[at].people
+  lost = plan.request.booked.classes[at].people - people
+  every more in people + 1..people + min(lost, reach) + 1 {
+    not day.passes(plan.request.gym, with_people(plan.schedule, at, more))
+  }
+}
+
+// Raises each cap to the next number within reach that passes, and returns true if any had one.
+fn raise_caps(edit plan: Plan, reach: Int) -> Bool {
+  claim plan.request == (old plan).request
+  claim if not result {
+    identical(plan, old plan)
+      and every at in 0..plan.schedule.classes.size { is_full_within(plan, at, reach) }
+  }
+
   var has_changed = false
   for at in 0..plan.schedule.classes.size {
     invariant if not has_changed { identical(plan, old plan) }
     invariant if not has_changed {
-      every done in 0..at { is_full(old plan, done) }
+      every done in 0..at { is_full_within(old plan, done, reach) }
     }
 
-    people = plan.schedule.classes[at].people
-    if people == plan.request.booked.classes[at].people { continue }
-    fuller = with_people(plan.schedule, at, people + 1)
-    prove plan.request.allows(fuller.classes)
-    if plan.adopt(fuller) { has_changed = true }
+    if raise_cap(edit plan, at, reach) { has_changed = true }
   }
 
   has_changed
+}
+
+fn raise_cap(edit plan: Plan, at: Size, reach: Int) -> Bool {
+  claim plan.request == (old plan).request
+  claim if not result {
+    identical(plan, old plan) and is_full_within(plan, at, reach)
+  }
+
+  people = plan.schedule.classes[at].people
+  lost = plan.request.booked.classes[at].people - people
+  for more in people + 1..people + min(lost, reach) + 1 {
+    invariant identical(plan, old plan)
+    invariant every tried in people + 1..more {
+      not day.passes(plan.request.gym, with_people(plan.schedule, at, tried))
+    }
+
+    fuller = with_people(plan.schedule, at, more)
+    prove plan.request.allows(fuller.classes)
+    if plan.adopt(fuller) { return true }
+  }
+
+  false
 }
 
 // With sensors, a smaller class can trip a fan later or not at all, and so leave worse air. Returns
