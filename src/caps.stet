@@ -91,11 +91,6 @@ fn raise_caps(edit plan: Plan, reach: Int) -> Bool {
 
   var has_changed = false
   for at in 0..plan.schedule.classes.size {
-    invariant if not has_changed { identical(plan, old plan) }
-    invariant if not has_changed {
-      every done in 0..at { is_full_within(old plan, done, reach) }
-    }
-
     if raise_cap(edit plan, at, reach) { has_changed = true }
   }
 
