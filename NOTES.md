@@ -1,14 +1,19 @@
 # Notes
 
 ## Open questions
+- **Who should bear a cap?** For now, the class with the worst air, even if its air comes from
+  another. Say 1,500 m3/h goes from a 260 m3 studio with 15 people at `hard` to a 200 m3 one with 18
+  at `light`, for the same hour, under a limit of 1,500. The gentle class is capped at 0, though
+  capping the hard one at 9 would seat 27 and not 15. In a room that's hardly ventilated, caps fall
+  mostly on the later classes. The alternatives are to seat the most people, or to share the cuts.
+- **Does a plan have to pass at every smaller turnout too?** The spec only asks for a rerun at the
+  cap. With sensors, fewer people can trip a fan later and so leave worse air. For now the plan
+  stands, with a warning, as about one in four do. The alternative is longer fan starts and lower
+  caps, so that no plan counts on a sensor. Only one class at a time is tried at smaller turnouts,
+  so a plan with no warning can still fail, though rarely, when several classes are short.
 - **May a fixed class be capped?** The spec only says that it never moves, so yes.
 - **Where and when does the air limit apply?** In every room, at every moment from opening to
   closing, and to the air itself, not to what a lagging sensor reads. Exactly at the limit passes.
-- **Does a plan have to pass at every smaller turnout too?** The spec only asks for a rerun at the
-  cap. With sensors, fewer people can trip a fan later and so leave worse air. For now the plan
-  stands, with a warning. Only one class at a time is tried at smaller turnouts.
-- **Who should bear a cap?** For now, the class with the worst air. In a room that's hardly
-  ventilated, that falls mostly on the last class, and it needn't give the highest total attendance.
 
 ## Rules that must always hold
 1. A cap is a whole number, and if I follow the whole plan, the whole day stays within my limit.
@@ -36,3 +41,5 @@
   under 30 minutes between any of these in opening hours, but a sensor may start the fan sooner.
 - Under sensor control, a start isn't trimmed during a capped class that the fan's sensors watch.
 - `--out` records the control that was used, and never replaces the gym's own file.
+- If no plan is found, `--out` saves nothing, so a file from an earlier run stays as it was.
+- A CSV row is the start of its minute, so the CSV can miss a peak within one, or at closing.
