@@ -8,9 +8,9 @@
   mostly on the later classes. The alternatives are to seat the most people, or to share the cuts.
 - **Does a plan have to pass at every smaller turnout too?** The spec only asks for a rerun at the
   cap. With sensors, fewer people can trip a fan later and so leave worse air. For now the plan
-  stands, with a warning, as about one in four do. The alternative is longer fan starts and lower
-  caps, so that no plan counts on a sensor. Only one class at a time is tried at smaller turnouts,
-  so a plan with no warning can still fail, though rarely, when several classes are short.
+  stands, with a warning. About one in four did, for random evenings on sensors. The alternative is
+  longer fan starts and lower caps, so that no plan counts on a sensor. Only one class at a time is
+  tried at smaller turnouts, so a plan with no warning can still fail when several classes are short.
 - **May a fixed class be capped?** The spec only says that it never moves, so yes.
 - **Where and when does the air limit apply?** In every room, at every moment from opening to
   closing, and to the air itself, not to what a lagging sensor reads. Exactly at the limit passes.
