@@ -1,20 +1,5 @@
 # Notes
 
-## Open questions
-- **Who should bear a cap?** For now, the class with the worst air, even if its air comes from
-  another. Say 1,500 m3/h goes from a 260 m3 studio with 15 people at `hard` to a 200 m3 one with 18
-  at `light`, for the same hour, under a limit of 1,500. The gentle class is capped at 0, though
-  capping the hard one at 9 would seat 27 and not 15. In a room that's hardly ventilated, caps fall
-  mostly on the later classes. The alternatives are to seat the most people, or to share the cuts.
-- **Does a plan have to pass at every smaller turnout too?** The spec only asks for a rerun at the
-  cap. With sensors, fewer people can trip a fan later and so leave worse air. For now the plan
-  stands, with a warning. About one in four did, for random evenings on sensors. The alternative is
-  longer fan starts and lower caps, so that no plan counts on a sensor. Only one class at a time is
-  tried at smaller turnouts, so a plan with no warning can still fail when several classes are short.
-- **May a fixed class be capped?** The spec only says that it never moves, so yes.
-- **Where and when does the air limit apply?** In every room, at every moment from opening to
-  closing, and to the air itself, not to what a lagging sensor reads. Exactly at the limit passes.
-
 ## Rules that must always hold
 1. A cap is a whole number, and if I follow the whole plan, the whole day stays within my limit.
 2. A class that I marked as fixed never moves.
@@ -24,8 +9,19 @@
 5. Carbon dioxide is never made up or lost: what's exhaled is in a room, or has gone outside.
 6. Under sensor control, a fan reacts to what the lagging sensor reads, and not to the air itself.
 7. Nobody is turned away from a class if the plan passes with just its cap raised or lifted.
+8. No plan leaves a trade that would pass.
+9. No trade takes a class below half of its booking, or leaves fewer people seated.
 
 ## Other rules
+- The limit applies to the air itself, and not to what a sensor reads, in every room, at every moment
+  from opening to closing. Exactly at the limit passes.
+- A plan has to pass with its classes full. Under sensors, a smaller turnout that fails gets a
+  warning, for one class at a time. So a plan with none can still fail when several are short.
+- A fixed class may be capped, and gives and takes places like any other.
+- Caps begin with the class that has the worst air. Then any two classes may trade: one gives N
+  places and the other takes N + 1, or one for one while the taker has less than half of its booking.
+- Half is rounded up. The giver keeps at least half, and the taker never goes above its booking.
+- Trades come before trimming starts and undoing moves, and warnings are about the final plan.
 - The air moves in steps of 5 seconds, so a room whose air can be replaced faster is refused.
 - Fans choose their stages once a minute. A fan with no sensors keeps its timer under sensor control.
 - A fan compares whole ppm, rounded down, so the CSV can show a reading at `on_ppm` before it starts.
