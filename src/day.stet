@@ -1,5 +1,5 @@
 // Runs a whole day, from opening to closing. Every report and every suggestion comes from here.
-part simulation
+part rerun, simulation
 
 import ./air { Air }
 import ./airflow

@@ -1,3 +1,5 @@
+import ./drawn_gyms
+import ./loading
 import ./samples { Booking, Sketch }
 
 fn Sketch.run(self) -> Day { run(@gym(), @schedule()) }
@@ -114,4 +116,30 @@ test "exactly at the limit passes, even in the day's last step" {
   schedule.classes[0].start = 720
   expect passes(Gym { ..sketch.gym(), limit_ppm: 3100 }, schedule)
   expect not passes(Gym { ..sketch.gym(), limit_ppm: 3099 }, schedule)
+}
+
+test "a rerun whose classes change as they start ends like a whole day with those numbers" (
+  seed: u64,
+  turnouts: [samples.Turnout],
+) {
+  (gym, booked) = loading.load(drawn_gyms.draw(seed))
+  var schedule = booked
+  schedule.classes.sort_by(class => class.start)
+  var rerun = Rerun.new(gym, schedule)
+  for at, people in turnouts.first_items(schedule.classes.size) {
+    expect rerun.passes() == passes(gym, schedule)
+    rerun.run_until(schedule.classes[at].start)
+    rerun.set_people(at, people)
+    schedule.classes[at].people = people
+  }
+
+  expect rerun.passes() == passes(gym, schedule)
+}
+
+test "a rerun passes exactly at the limit, and sees a peak at closing" {
+  // Ten people add 2,700 ppm to the 400 in this sealed studio.
+  (limit_ppm, is_within) = each((3100, true), (3099, false))
+  sketch = Sketch { door: 0, fan: 0, bookings: [Booking {}] }
+  gym = Gym { ..sketch.gym(), limit_ppm, hours: Hours { opens: 610, closes: 640 } }
+  expect Rerun.new(gym, sketch.schedule()).passes() == is_within
 }
