@@ -152,3 +152,27 @@ test "a class isn't capped if it passes when it's full, even if fewer would fail
     expect advice.contains(`With a turnout of 5 for "Late"`)
   })
 }
+
+// Each gym file has what `suggest` prints for it beside it.
+const traded: [(Str, [u8])] = embed "../test/trades/"
+
+fn traded_file(name: Str) -> Str {
+  file = traded.first_where(file => file.0 == name) else panic("it's in test/trades")
+  file.1.utf8() else panic("it's text")
+}
+
+test "suggest trades places between classes" with scenarios {
+  (name, command) = each(
+    ("downwind", "suggest gym.json --only caps"),
+    ("giver_keeps_half", "suggest gym.json --only caps"),
+    ("two_for_three", "suggest gym.json --only caps"),
+    ("cancelled", "suggest gym.json --only caps"),
+    ("same_room", "suggest gym.json --only caps"),
+    ("sensors", "suggest gym.json --only caps"),
+    ("fan_start", "suggest gym.json"),
+  )
+
+  with_gym(traded_file("{name}.json"), () => {
+    expect run_command(command) == CommandResult { stdout: traded_file("{name}.txt") }
+  })
+}

@@ -5,6 +5,7 @@ import ./caps
 import ./day { Schedule }
 import ./fan_starts
 import ./plan { Plan, Request }
+import ./trades
 
 pub type Remedy = fans | breaks | caps
 
@@ -30,6 +31,7 @@ pub fn suggest(request: Request, remedies: [Remedy]) -> Plan? {
 
   // With sensors, any change can make room for another, so go on until there's none.
   while caps.restore_places(edit best)
+    or trades.make_all(edit best)
     or breaks.undo_moves(edit best)
     or fan_starts.trim(edit best) {}
   best
@@ -44,5 +46,6 @@ fn complete(request: Request, draft: Schedule, remedies: [Remedy]) -> Plan? {
   if not remedies.has(:caps) { return Plan.of(request, draft) }
   var plan = caps.cut_until_passing(request, draft)
   while caps.restore_places(edit plan) {}
+  _ = trades.make_all(edit plan)
   plan
 }
