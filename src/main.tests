@@ -166,6 +166,7 @@ test "suggest trades places between classes" with scenarios {
     ("downwind", "suggest gym.json --only caps"),
     ("giver_keeps_half", "suggest gym.json --only caps"),
     ("two_for_three", "suggest gym.json --only caps"),
+    ("even", "suggest gym.json --only caps"),
     ("cancelled", "suggest gym.json --only caps"),
     ("same_room", "suggest gym.json --only caps"),
     ("sensors", "suggest gym.json --only caps"),

@@ -22,7 +22,8 @@ pub fn make_all(edit plan: Plan) -> Bool {
   has_changed
 }
 
-// The smallest trades come first.
+// Trades that seat more come first, from the smallest up. This can't go on forever, since an even
+// trade brings one class nearer to half and takes none below it.
 fn make_some(edit plan: Plan) -> Bool {
   booked = plan.request.booked.classes
   lost = List.filled_by(booked.size, at => booked[at].people - plan.schedule.classes[at].people)
@@ -31,7 +32,7 @@ fn make_some(edit plan: Plan) -> Bool {
     if make_on(edit plan, Terms { given, taken: given + 1 }) { return true }
   }
 
-  false
+  make_on(edit plan, Terms { given: 1, taken: 1 })
 }
 
 fn make_on(edit plan: Plan, terms: Terms) -> Bool {
@@ -71,8 +72,10 @@ fn as_giver(plan: Plan, at: Size, terms: Terms) -> Side? {
 }
 
 fn as_taker(plan: Plan, at: Size, terms: Terms) -> Side? {
-  people = plan.schedule.classes[at].people + terms.taken
+  class = plan.schedule.classes[at]
+  people = class.people + terms.taken
   if people > plan.request.booked.classes[at].people { return none }
+  if terms.taken == terms.given and class.people >= half_of_booking(plan, at) { return none }
   Side { at, people }
 }
 

@@ -15,7 +15,9 @@ fn passing_trades(request: Request, schedule: Schedule) -> List<(Int, Int, Int)>
       if giver == taker { continue }
       for given in 1..=giving.people {
         if 2 * (giving.people - given) < booked[giver].people { break }
-        for taken in [given + 1] {
+        for taken in [given + 1, given] {
+          may_be_even = given == 1 and 2 * taking.people < booked[taker].people
+          if taken == given and not may_be_even { continue }
           if taking.people + taken > booked[taker].people { continue }
           var traded = copy schedule
           traded.classes[giver].people -= given
@@ -80,7 +82,21 @@ fn traded_from(request: Request, places: [People]) -> List<Int> {
 }
 
 test "a later class gives to an earlier one too, two for three, down to half rounded up" {
-  (booked, traded) = each((4, [3, 2]), (5, [0, 4]))
+  (booked, traded) = each((4, [3, 2]), (5, [1, 3]))
   bookings: List<Booking> = [Booking { people: 3, effort: :moderate }, Booking { people: booked }]
   expect traded_from(sealed_studio(1480, bookings), [0, 4]) == traded
+}
+
+test "even trades stop when the taker reaches half or the giver is down to it" {
+  // The studio holds eight.
+  (giver, taker, traded) = each((8, 5, [5, 3]), (8, 4, [6, 2]), (13, 9, [7, 1]), (8, 1, [7, 1]))
+  request = sealed_studio(2560, [Booking { people: giver }, Booking { people: taker }])
+  expect traded_from(request, [8, 0]) == traded
+}
+
+test "a class can't trade with itself, or with one that nobody booked" {
+  expect traded_from(sealed_studio(2560, []), []).is_empty()
+  expect traded_from(sealed_studio(2560, [Booking { people: 6 }]), [4]) == [4]
+  expect traded_from(sealed_studio(2560, [Booking { people: 6 }, Booking { people: 0 }]), [4])
+    == [4, 0]
 }
