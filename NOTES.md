@@ -21,7 +21,8 @@
 - Caps begin with the class that has the worst air. Then any two classes may trade: one gives N
   places and the other takes N + 1, or one for one while the taker has less than half of its booking.
 - Half is rounded up. The giver keeps at least half, and the taker never goes above its booking.
-- Trades come before trimming starts and undoing moves, and warnings are about the final plan.
+- No start is trimmed and no move is undone while a trade would pass. Warnings are about the final
+  plan.
 - The air moves in steps of 5 seconds, so a room whose air can be replaced faster is refused.
 - Fans choose their stages once a minute. A fan with no sensors keeps its timer under sensor control.
 - A fan compares whole ppm, rounded down, so the CSV can show a reading at `on_ppm` before it starts.
@@ -36,6 +37,7 @@
 - A suggested fan start only adds to the timer and the manager's own starts. It adds no pause of
   under 30 minutes between any of these in opening hours, but a sensor may start the fan sooner.
 - Under sensor control, a start isn't trimmed during a capped class that the fan's sensors watch.
+  If a trade caps a class later, what was already trimmed stays so.
 - `--out` records the control that was used, and never replaces the gym's own file.
 - If no plan is found, `--out` saves nothing, so a file from an earlier run stays as it was.
 - A CSV row is the start of its minute, so the CSV can miss a peak within one, or at closing.

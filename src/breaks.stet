@@ -3,6 +3,7 @@ import ./clock { Minute }
 import ./day { Schedule }
 import ./plan { Plan, Request }
 import ./timetable { Class }
+import ./trades
 
 // Classes move by multiples of this many minutes.
 const grid = 5
@@ -78,6 +79,9 @@ pub fn undo_moves(edit plan: Plan) -> Bool {
       proposal.classes[at].start = booked + distance * offset.sign()
       if plan.adopt(proposal) {
         has_changed = true
+
+        // This may have made room for a trade, which the next move back could use up.
+        _ = trades.make_all(edit plan)
         break
       }
     }

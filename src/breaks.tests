@@ -1,3 +1,4 @@
+import ./fans { Run }
 import ./samples { Booking, Sketch }
 
 // Classes of 30 minutes at 10:10, 10:45 and 11:27, and one next door at 10:10.
@@ -17,4 +18,18 @@ test "a class pushes only those that it runs into, by whole steps" {
   expect starts_after(0, 20) == [630, 660, 692, 610]
   expect starts_after(2, -20) == [605, 635, 667, 610]
   expect starts_after(2, -650) is none
+}
+
+test "a trade that one undone move opens is made before the next move is undone" {
+  // Back to back, these seat 10 and 8. A break of 15 minutes seats them all.
+  sketch = Sketch { door: 0, limit: 1950, bookings: [Booking {}, Booking {}] }
+  var request = Request { gym: sketch.gym(), booked: sketch.schedule(), max_move: 15 }
+  request.booked.fan_starts[0].push(Run { from: 600, until: 750, stage: 1 })
+  var schedule = request.booked
+  for edit class in schedule.classes { class.start += 15 }
+  schedule.classes[1].people = 8
+  var plan = try Plan.of(request, schedule)
+  expect undo_moves(edit plan)
+  expect plan.schedule.classes.map(class => (Int(class.start), Int(class.people)))
+    == [(610, 10), (655, 10)]
 }

@@ -5,6 +5,7 @@ import ./clock { Minute }
 import ./day { Gym, Schedule }
 import ./fans { Run }
 import ./plan { Plan, Request }
+import ./trades
 
 // A fan isn't stopped for less than this, so that a plan doesn't keep switching it on and off.
 const shortest_pause = 30
@@ -44,6 +45,9 @@ pub fn trim(edit plan: Plan) -> Bool {
       while plan.schedule.fan_starts[fan].get(at) is some(run) {
         if adopt_first(edit plan, fan, at, lesser_versions(run, minutes)) {
           has_changed = true
+
+          // Less fan can mean less stale air next door, and the next trim could use that up.
+          _ = trades.make_all(edit plan)
         } else {
           at += 1
         }

@@ -177,3 +177,13 @@ test "suggest trades places between classes" with scenarios {
     expect run_command(command) == CommandResult { stdout: traded_file("{name}.txt") }
   })
 }
+
+test "a trade that one trim opens is made before the next trim can close it" with scenarios {
+  // Starting "Through" later keeps the sprinters' air out of the hall. If "Roof" were trimmed next,
+  // it would use that up, and leave the boxers at 8.
+  with_gym(traded_file("while_trimming.json"), () => {
+    advice = run_command("suggest gym.json --only fans --only caps").stdout
+    expect advice.lines().filter(line => line.contains("Limit"))
+      == [`  Limit "Boxing" at 17:30 in "Hall" to 9, down from 18.`]
+  })
+}
