@@ -141,7 +141,7 @@ pub fn Building.flows(self, stages: [Size]) -> List<Flow> {
 }
 
 // Returns the most air that can leave a room, with each fan in the stage that draws the most.
-fn greatest_outflow(constant_flows: [Flow], fans: [Fan], room: Size) -> Int {
+pub fn greatest_outflow(constant_flows: [Flow], fans: [Fan], room: Size) -> Int {
   claim result == drawn_from(constant_flows, room) + fans.sum(fan => most_drawn(fan.stages, room))
 
   var total = airflow.outflow(constant_flows, room)

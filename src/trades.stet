@@ -1,8 +1,9 @@
 // Trades places between two classes, so that the one with the worst air needn't bear a whole cap.
 import ./caps
 import ./day { Rerun }
+import ./overfull
 import ./plan { Plan }
-import ./timetable { People }
+import ./timetable { Class, People }
 
 // One class gives up `given` places, and another takes `taken`.
 data Terms { given: Size, taken: Size }
@@ -76,6 +77,7 @@ fn as_taker(plan: Plan, at: Size, terms: Terms) -> Side? {
   people = class.people + terms.taken
   if people > plan.request.booked.classes[at].people { return none }
   if terms.taken == terms.given and class.people >= half_of_booking(plan, at) { return none }
+  if overfull.is_hopeless(plan.request.gym, Class { ..class, people }) { return none }
   Side { at, people }
 }
 
