@@ -147,11 +147,11 @@ pub fn Day.is_within(self, limit_ppm: Ppm) -> Bool {
   not @rooms.any(samples => samples.any(sample => sample.is_over(limit_ppm)))
 }
 
-// Reruns the whole day, and returns true if no room is ever over the limit.
+// Reruns the whole day, and returns true if no room is ever over the limit. It stops once one is.
 pub fn passes(gym: Gym, schedule: Schedule) -> Bool {
   claim result == equations.stays_within_limit(gym, schedule)
 
-  run(gym, schedule).is_within(gym.limit_ppm)
+  Rerun.new(gym, copy schedule).passes()
 }
 
 proof fn peaks_decide(gym: Gym, schedule: Schedule, outcome: Day) {

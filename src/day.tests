@@ -127,13 +127,13 @@ test "a rerun whose classes change as they start ends like a whole day with thos
   schedule.classes.sort_by(class => class.start)
   var rerun = Rerun.new(gym, schedule)
   for at, people in turnouts.first_items(schedule.classes.size) {
-    expect rerun.passes() == passes(gym, schedule)
+    expect rerun.passes() == run(gym, schedule).is_within(gym.limit_ppm)
     rerun.run_until(schedule.classes[at].start)
     rerun.set_people(at, people)
     schedule.classes[at].people = people
   }
 
-  expect rerun.passes() == passes(gym, schedule)
+  expect rerun.passes() == run(gym, schedule).is_within(gym.limit_ppm)
 }
 
 test "a rerun passes exactly at the limit, and sees a peak at closing" {
