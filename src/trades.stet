@@ -1,4 +1,5 @@
 // Trades places between two classes, so that the one with the worst air needn't bear a whole cap.
+import parallel
 import ./caps
 import ./day { Rerun }
 import ./overfull
@@ -84,10 +85,15 @@ fn as_taker(plan: Plan, at: Size, terms: Terms) -> Side? {
 // Returns one of `firsts` and a later one of `seconds` that pass together. Both are in time order,
 // so that a trial only has to run from the start of its later class.
 fn find_pair(plan: Plan, firsts: [Side], seconds: [Side]) -> (Side, Side)? {
-  var rerun = Rerun.new(plan.request.gym, plan.schedule)
+  var rerun = Rerun.new(plan.request.gym, plan.schedule), branches = List<Rerun>()
   for first in firsts {
     rerun.run_until(plan.schedule.classes[first.at].start)
-    if find_second(copy rerun, first, seconds) is some(second) { return (first, second) }
+    branches.push(copy rerun)
+  }
+
+  partners = parallel.filled_by(firsts.size, at => find_second(branches[at], firsts[at], seconds))
+  for at, first in firsts {
+    if partners[at] is some(second) { return (first, second) }
   }
 
   none
