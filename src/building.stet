@@ -114,6 +114,21 @@ pub spec fn flows_with(building: Building, stages: [Int], fan_count: Int) -> [Fl
   earlier + stage.flows
 }
 
+// The air that leaves a room with every fan in the stage that draws the most from it.
+pub spec fn Building.most_outflow(self, room: Int) -> Int {
+  drawn_from(@constant_flows, room) + @fans.sum(fan => most_drawn(fan.stages, room))
+}
+
+pub proof fn draws_no_more(building: Building, stages: [Int], fan_count: Int, room: Int) {
+  require 0 <= fan_count <= building.fans.size
+
+  claim drawn_from(flows_with(building, stages, fan_count), room)
+    <= drawn_from(building.constant_flows, room)
+      + building.fans[..fan_count].sum(fan => most_drawn(fan.stages, room))
+
+  if fan_count > 0 { draws_no_more(building, stages, fan_count - 1, room) }
+}
+
 // Returns all the air that moves while each fan is in the given stage.
 pub fn Building.flows(self, stages: [Size]) -> List<Flow> {
   require stages.size == @fans.size
