@@ -67,6 +67,9 @@ fn pushed(classes: [Class], at: Size, minutes: Int) -> List<Class>? {
 // Brings each moved class as near to its booked time as the plan can bear, and returns true if any
 // came nearer.
 pub fn undo_moves(edit plan: Plan) -> Bool {
+  proved require trades.has_no_trade_left(plan)
+
+  claim trades.has_no_trade_left(plan)
   claim plan.request == (old plan).request
   claim result or plan.schedule == (old plan).schedule
 
@@ -77,6 +80,9 @@ pub fn undo_moves(edit plan: Plan) -> Bool {
     for distance in 0..offset.abs() by grid {
       var proposal = plan.schedule
       proposal.classes[at].start = booked + distance * offset.sign()
+
+      // Places matter more than short moves.
+      prove trades.has_no_trade_left(plan)
       if plan.adopt(proposal) {
         has_changed = true
 

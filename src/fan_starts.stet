@@ -35,6 +35,9 @@ pub fn run_all_day(gym: Gym, booked: Schedule) -> Schedule {
 
 // Returns true if any added run could be dropped, split, slowed or shortened.
 pub fn trim(edit plan: Plan) -> Bool {
+  proved require trades.has_no_trade_left(plan)
+
+  claim trades.has_no_trade_left(plan)
   claim plan.request == (old plan).request
   claim result or plan.schedule == (old plan).schedule
 
@@ -79,6 +82,9 @@ fn lesser_versions(run: Run, minutes: Int) -> List<List<Run>> {
 }
 
 fn adopt_first(edit plan: Plan, fan: Size, at: Size, versions: [List<Run>]) -> Bool {
+  // Places matter more than fan time.
+  proved require trades.has_no_trade_left(plan)
+
   for version in versions {
     runs = plan.schedule.fan_starts[fan]
     if leaves_cap_to_sensor(plan, fan, runs[at], version) { continue }

@@ -16,6 +16,7 @@ pub fn suggest(request: Request, remedies: [Remedy]) -> Plan? {
   claim if remedies.has(:caps) { result is not none }
   claim if result is some(plan) { plan.request == request }
   claim if result is some(plan) { caps.has_no_spare_place(plan) }
+  claim if result is some(plan) { trades.has_no_trade_left(plan) }
 
   // Each draft goes further than the last, and is only chosen if that saves places.
   var drafts: List<Schedule> = [request.booked]

@@ -19,10 +19,10 @@ fn passing_trades(request: Request, schedule: Schedule) -> List<(Int, Int, Int)>
           may_be_even = given == 1 and 2 * taking.people < booked[taker].people
           if taken == given and not may_be_even { continue }
           if taking.people + taken > booked[taker].people { continue }
-          var traded = copy schedule
-          traded.classes[giver].people -= given
-          traded.classes[taker].people += taken
-          if day.run(request.gym, traded).is_within(request.gym.limit_ppm) {
+          var trial = copy schedule
+          trial.classes[giver].people -= given
+          trial.classes[taker].people += taken
+          if day.run(request.gym, trial).is_within(request.gym.limit_ppm) {
             found.push((giver, taker, given))
           }
         }
@@ -82,16 +82,16 @@ fn traded_from(request: Request, places: [People]) -> List<Int> {
 }
 
 test "a later class gives to an earlier one too, two for three, down to half rounded up" {
-  (booked, traded) = each((4, [3, 2]), (5, [1, 3]))
+  (booked, expected) = each((4, [3, 2]), (5, [1, 3]))
   bookings: List<Booking> = [Booking { people: 3, effort: :moderate }, Booking { people: booked }]
-  expect traded_from(sealed_studio(1480, bookings), [0, 4]) == traded
+  expect traded_from(sealed_studio(1480, bookings), [0, 4]) == expected
 }
 
 test "even trades stop when the taker reaches half or the giver is down to it" {
   // The studio holds eight.
-  (giver, taker, traded) = each((8, 5, [5, 3]), (8, 4, [6, 2]), (13, 9, [7, 1]), (8, 1, [7, 1]))
+  (giver, taker, expected) = each((8, 5, [5, 3]), (8, 4, [6, 2]), (13, 9, [7, 1]), (8, 1, [7, 1]))
   request = sealed_studio(2560, [Booking { people: giver }, Booking { people: taker }])
-  expect traded_from(request, [8, 0]) == traded
+  expect traded_from(request, [8, 0]) == expected
 }
 
 test "a class can't trade with itself, or with one that nobody booked" {
