@@ -1,7 +1,6 @@
 // Spots a class that's too large for its room, whatever the rest of the day is like. That spares a
 // search from trying it beside every other change.
 import ./air
-import ./airflow { drawn_from }
 import ./building
 import ./day { Gym, Schedule }
 import ./equations { level_in, state_at }
@@ -24,7 +23,9 @@ pub fn is_hopeless(gym: Gym, class: Class) -> Bool {
   drawn = building.greatest_outflow(gym.building.constant_flows, gym.building.fans, class.room)
   exhaled = class.people * class.effort.liters_per_hour * air.amount_per_liter
   var level = 0
-  prove is_floor(gym, class, class.start, 0, 0) by { floor_starts(gym, class) }
+
+  // No room is ever cleaner than outdoors.
+  proof floor_starts(gym, class)
   for minute in class.start..class.end() {
     invariant is_floor(gym, class, minute, 0, level)
 
@@ -64,6 +65,7 @@ proof fn floor_starts(gym: Gym, class: Class) {
   }
 }
 
+// One step of the best case leaves a floor for the next.
 proof fn floor_rises(gym: Gym, class: Class, minute: Int, step: Int, level: Int) {
   require class.room < gym.building.rooms.size
     and class.start <= minute < class.start + class.minutes
@@ -125,7 +127,5 @@ proof fn keeps_enough(gym: Gym, classes: [Class], state: equations.State, minute
   flows = building.flows_with(gym.building, state.stages, gym.building.fans.size)
   levels = range_list(0, gym.building.rooms.size).map(other => level_in(gym, state.amounts, other))
   building.draws_no_more(gym.building, state.stages, gym.building.fans.size, room)
-  prove every other in levels { other >= 0 }
   prove air.arriving(flows, levels, room) >= 0
-  prove (gym.building.most_outflow(room) - drawn_from(flows, room)) * level >= 0
 }

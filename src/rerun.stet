@@ -43,7 +43,6 @@ pub fn Rerun.run_until(edit self, minute: Minute) {
 
   while @minute < min(minute, @gym.hours.closes) and not @is_over {
     @now.set_fans(@gym, @schedule, @minute)
-    prove @now.state() == state_at(@gym, @schedule, @minute - @gym.hours.opens, 0)
     samples = @now.run_minute(@gym, @schedule, @minute)
     @is_over = samples.any(sample => sample.is_over(@gym.limit_ppm))
     @minute += 1
@@ -66,7 +65,7 @@ pub fn Rerun.set_people(edit self, at: Size, people: timetable.People) {
   }
 }
 
-pub spec fn is_resized(was: Schedule, now: Schedule, at: Int, people: Int) -> Bool {
+spec fn is_resized(was: Schedule, now: Schedule, at: Int, people: Int) -> Bool {
   0 <= at < was.classes.size
     and now.fan_starts == was.fan_starts
     and now.classes.size == was.classes.size

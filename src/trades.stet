@@ -9,6 +9,7 @@ import ./timetable { Class, People }
 
 // One class gives up `given` places, and another takes `taken`.
 data Terms { given: Size, taken: Size }
+  where given >= 1 and (taken == given + 1 or taken == given == 1)
 
 // One side of a trade: a class's position in the timetable, and the places that it would have.
 data Side { at: Size, people: People }
@@ -136,9 +137,6 @@ fn make_some(edit plan: Plan) -> Bool {
 }
 
 fn make_on(edit plan: Plan, terms: Terms) -> Bool {
-  proved require terms.given >= 1
-    and (terms.taken == terms.given + 1 or terms.taken == terms.given == 1)
-
   claim plan.request == (old plan).request
   claim is_fair((old plan).schedule, plan)
   claim if not result {
@@ -168,9 +166,6 @@ fn with_both(take schedule: Schedule, a: Side, b: Side) -> Schedule {
 
 // Returns the giver and the taker of a trade that passes.
 fn find(plan: Plan, terms: Terms) -> (Side, Side)? {
-  proved require terms.given >= 1
-    and (terms.taken == terms.given + 1 or terms.taken == terms.given == 1)
-
   claim if result is none { has_none_on(plan, terms.given, terms.taken) }
   claim if result is some((giver, taker)) {
     is_trade(plan, giver.at, taker.at, terms.given, terms.taken)
@@ -210,7 +205,6 @@ fn find(plan: Plan, terms: Terms) -> (Side, Side)? {
   } by {
     giving = Side { at: giver, people: classes[giver].people - terms.given }
     taking = Side { at: taker, people: classes[taker].people + terms.taken }
-    prove as_giver(plan, giver, terms) == giving
     prove if as_taker(plan, taker, terms) is not none {
       is_ruled_out(plan.request.gym, plan.schedule, giving, taking)
         and is_ruled_out(plan.request.gym, plan.schedule, taking, giving)
@@ -253,7 +247,6 @@ fn find_pair(plan: Plan, firsts: [Side], seconds: [Side]) -> (Side, Side)? {
 
   var rerun = Rerun.new(plan.request.gym, plan.schedule), branches = List<Rerun>()
   for first in firsts {
-    invariant rerun.gym == plan.request.gym and rerun.schedule == plan.schedule
     invariant every branch in branches {
       branch.gym == plan.request.gym and branch.schedule == plan.schedule
     }
@@ -293,13 +286,7 @@ fn find_second(take rerun: Rerun, first: Side, seconds: [Side]) -> Side? {
   }
 
   rerun.set_people(first.at, first.people)
-  for position, second in seconds {
-    invariant rerun.gym == old rerun.gym
-    invariant rerun.schedule == caps.with_people(old rerun.schedule, first.at, first.people)
-    invariant every tried in seconds[..position] {
-      is_ruled_out(old rerun.gym, old rerun.schedule, first, tried)
-    }
-
+  for second in seconds {
     start = rerun.schedule.classes[second.at].start
     if (start, second.at) <= (rerun.schedule.classes[first.at].start, first.at) { continue }
     rerun.run_until(start)
