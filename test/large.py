@@ -48,6 +48,19 @@ def extremes():
     }
 
 
+def downwind():
+    """The most people, all day, in two halls that share their air, so that hundreds trade."""
+    stops = ["outside", "Upwind", "Downwind", "outside"]
+    return {
+        "opens": "0:00", "closes": "24:00", "limit_ppm": 1500,
+        "rooms": [{"name": name, "volume_m3": 20000} for name in stops[1:3]],
+        "ducts": [{"from": a, "to": b, "m3_per_hour": 100000} for a, b in zip(stops, stops[1:])],
+        "classes": [{"name": "Crush", "room": room, "start": "0:00", "minutes": 1440,
+                     "people": 1000, "effort": effort}
+                    for room, effort in [("Upwind", "hard"), ("Downwind", "moderate")]],
+    }
+
+
 def run(arguments, exit_code):
     began = time.monotonic()
     result = subprocess.run([os.environ["PROGRAM"], *arguments.split()], capture_output=True)
@@ -55,7 +68,7 @@ def run(arguments, exit_code):
     print(f"{time.monotonic() - began:5.1f} s  {arguments}")
 
 
-for gym in [large_club(), extremes()]:
+for gym in [large_club(), extremes(), downwind()]:
     with open("gym.json", "w") as file:
         json.dump(gym, file)
     run("simulate gym.json", 1)
@@ -68,3 +81,7 @@ for gym in [large_club(), extremes()]:
             for booked, planned in zip(gym["classes"], json.load(file)["classes"], strict=True):
                 assert isinstance(planned["people"], int) and planned["people"] <= booked["people"]
                 assert not booked.get("fixed") or planned["start"] == booked["start"].zfill(5)
+
+# The halls have air for 1,000 hard people, and two of them make room for three moderate ones.
+with open("plan.json") as file:
+    assert [planned["people"] for planned in json.load(file)["classes"]] == [500, 750]
