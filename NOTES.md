@@ -9,7 +9,7 @@
 5. Carbon dioxide is never made up or lost: what's exhaled is in a room, or has gone outside.
 6. Under sensor control, a fan reacts to what the lagging sensor reads, and not to the air itself.
 7. Nobody is turned away from a class if the plan passes with just its cap raised or lifted.
-8. No plan leaves a trade that would pass.
+8. No plan leaves a trade that would pass. README.md gives the two kinds.
 9. No trade takes a class below half of its booking, or leaves fewer people seated.
 
 ## Other rules
@@ -18,9 +18,6 @@
 - A plan has to pass with its classes full. Under sensors, a smaller turnout that fails gets a
   warning, for one class at a time. So a plan with none can still fail when several are short.
 - A fixed class may be capped, and gives and takes places like any other.
-- Caps begin with the class that has the worst air. Then any two classes may trade: one gives N
-  places and the other takes N + 1, or one for one while the taker has less than half of its booking.
-- Half is rounded up. The giver keeps at least half, and the taker never goes above its booking.
 - No start is trimmed and no move is undone while a trade would pass. Warnings are about the final
   plan.
 - The air moves in steps of 5 seconds, so a room whose air can be replaced faster is refused.
