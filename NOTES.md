@@ -2,7 +2,7 @@
 
 ## Rules that must always hold
 1. A cap is a whole number, and if I follow the whole plan, the whole day stays within my limit.
-2. A class that I marked as fixed never moves.
+2. A class that I marked as fixed never moves, in time or to another room.
 3. Airflows that don't balance are refused, whichever stages the fans are in, and I'm told the room.
 4. A plan is one that I can run: no room is double-booked, and no class is dropped, shortened,
    enlarged, or pushed outside opening hours. My own fan starts stay.
@@ -11,6 +11,13 @@
 7. Nobody is turned away from a class if the plan passes with just its cap raised or lifted.
 8. No plan leaves a trade that would pass. README.md gives the two kinds.
 9. No trade takes a class below half of its booking, or leaves fewer people seated.
+10. No plan puts an instructor in two places, or cuts a changeover short.
+11. A class is only ever in its booked room or one that I listed for it.
+12. A plan only changes rooms if that seats more, or if there'd be no plan otherwise. Allowing room
+    changes never seats fewer.
+13. Where they're allowed, no plan leaves a room change or a swap that would let one more person into
+    a capped class, and no class is out of its booked room if it could go back, alone or by a swap
+    that brings both back.
 
 ## Other rules
 - The limit applies to the air itself, and not to what a sensor reads, in every room, at every moment
@@ -28,13 +35,20 @@
 - A minute is over the limit if any moment of it is. Levels are shown rounded up.
 - Volumes, flows, watts and ppm go up to a million, a class up to 1,000 people, and a lag to an hour.
 - Unknown fields, overlapping classes in a room, and two rooms or fans with one name are refused.
-- Classes move in steps of 5 minutes, earlier or later, and stay in their rooms. Instructors aren't
-  known, so mark a class as fixed if its instructor can't move.
-- Advice names a class by its booked time and its room, and adds its new time if it has moved.
+- Classes move in steps of 5 minutes, earlier or later, and so do the ones that they push along.
+- Two classes that had less than the changeover keep what they had, in whichever room or order they
+  end up. Two that only come to share a room in the plan get the whole changeover.
+- A class that's capped at 0 still holds its room and its instructor.
+- An instructor's name can't be blank, and an accent is the same however it was typed. A name in
+  `other_rooms` has to be spelled just as the room is, even on a fixed class.
+- Two classes may swap rooms whether or not they're on at the same time.
+- Advice names a class by its booked time and room, and adds whichever of them has changed.
+- `--out` adds the booked room to the end of `other_rooms` if the class has left it and it isn't
+  there. It writes no `other_rooms`, `instructor` or `changeover_minutes` that the file didn't have.
 - A suggested fan start only adds to the timer and the manager's own starts. It adds no pause of
   under 30 minutes between any of these in opening hours, but a sensor may start the fan sooner.
 - Under sensor control, a start isn't trimmed during a capped class that the fan's sensors watch.
-  If a trade caps a class later, what was already trimmed stays so.
+  If a trade caps a class later, or a capped one changes rooms, what was already trimmed may stay so.
 - `--out` records the control that was used, and never replaces the gym's own file.
 - If no plan is found, `--out` saves nothing, so a file from an earlier run stays as it was.
 - A CSV row is the start of its minute, so the CSV can miss a peak within one, or at closing.
