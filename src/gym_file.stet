@@ -57,6 +57,7 @@ pub data Class {
   people: People,
   effort: Effort,
   fixed: Bool = false,
+  instructor: Name? = none,
 }
 
 pub GymFile is Json { is_saved = true }

@@ -52,7 +52,7 @@ pub fn load(file: GymFile) -> (Gym, Schedule) {
   }
 
   classes = file.classes.map(class => load_class(file, class))
-  check_timetable(gym, classes)
+  check_timetable(file, gym, classes)
   (gym, Schedule { classes, fan_starts: file.fans.map(fan => load_runs(fan, fan.starts)) })
 }
 
@@ -276,16 +276,25 @@ fn load_class(file: GymFile, class: gym_file.Class) -> Class {
     people: class.people,
     effort: class.effort,
     is_fixed: class.fixed,
+    instructor: class.instructor.map(name => unicode.name_key(name)),
   }
 }
 
-fn check_timetable(gym: Gym, classes: [Class]) {
+fn check_timetable(file: GymFile, gym: Gym, classes: [Class]) {
   claim succeeds == timetable.is_runnable(classes, gym.hours)
 
   conflict = timetable.find_conflict(classes, gym.hours) else return
   message = match conflict {
     :outside_hours(at) => "{gym.label(classes[at])} isn't within opening hours"
-    :double_booked(a, b) => "{gym.label(classes[a])} and {gym.label(classes[b])} overlap"
+    :double_booked(a, b) => {
+      overlap = "{gym.label(classes[a])} and {gym.label(classes[b])} overlap"
+      if file.classes[a].instructor is some(name)
+          and classes[a].instructor == classes[b].instructor {
+        "{overlap}, and \"{name}\" teaches both"
+      } else {
+        overlap
+      }
+    }
   }
 
   fail Refusal { message }

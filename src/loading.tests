@@ -102,3 +102,19 @@ test "an off_ppm is refused by itself too, if the fan has no sensors" {
     message: `fan "Yoga fan" has an on_ppm or an off_ppm, but no sensors`,
   }
 }
+
+test "an instructor's overlap is refused however the name is spelled, even within one room" {
+  var file = gym_file.parse(evening)
+  file.classes[0].instructor = "Zoë"
+  file.classes[3].instructor = "Zoe"
+  expect load(file) succeeds
+
+  file.classes[3].instructor = gym_file.Name(each("Zoë", "ZOË", "  zoë "))
+  room = each("Yoga", "Cycling")
+  file.classes[3].room = gym_file.Name(room)
+  file.classes[3].minutes = 20
+  message =
+    "\"Early spin\" at 17:00 in \"Cycling\" and \"Stretch\" at 17:30 in \"{room}\" overlap, "
+      + `and "Zoë" teaches both`
+  expect load(file) fails Refusal(refusal) and refusal.message == message
+}

@@ -187,3 +187,20 @@ test "a trade that one trim opens is made before the next trim can close it" wit
       == [`  Limit "Boxing" at 17:30 in "Hall" to 9, down from 18.`]
   })
 }
+
+// As in test/trades, a gym file that's accepted has what `suggest` prints for it beside it.
+const studios: [(Str, [u8])] = embed "../test/studios/"
+
+fn studio_file(name: Str) -> Str {
+  file = studios.first_where(file => file.0 == name) else panic("it's in test/studios")
+  file.1.utf8() else panic("it's text")
+}
+
+test "every command refuses an instructor who's in two places" with scenarios {
+  command = each("simulate", "compare", "suggest")
+  with_gym(studio_file("two_places.json"), () => {
+    stderr = `freshair: "Pilates" at 17:00 in "Small" and "Dance" at 17:44 in "Main" overlap, `
+      + "and \"Coach A\" teaches both\n"
+    expect run_command("{command} gym.json") == CommandResult { exit_code: 2, stderr }
+  })
+}

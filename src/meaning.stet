@@ -1,4 +1,5 @@
 // What a gym file stands for, for proofs alone. Loading and saving are both held to it.
+import unicode
 import ./airflow { Flow, Place, surplus }
 import ./building
 import ./day { Gym, Schedule }
@@ -34,6 +35,7 @@ pub spec fn is_class(rooms: [Room], written: gym_file.Class, class: timetable.Cl
     and class.people == written.people
     and class.effort == written.effort
     and class.is_fixed == written.fixed
+    and class.instructor == written.instructor.map(name => unicode.name_key(name))
 }
 
 pub spec fn are_rooms(written: [Room], rooms: [building.Room]) -> Bool {

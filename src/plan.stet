@@ -19,13 +19,13 @@ pub type Plan { pub readonly request: read Request, pub readonly schedule: Sched
   claim every at, booked in @request.booked.classes {
     if booked.is_fixed { @schedule.classes[at].start == booked.start }
   }
-  // A class keeps its room, length and effort, gains nobody, and stays near its time.
+  // A class keeps its room, length, effort and instructor, gains nobody, and stays near its time.
   claim every at, booked in @request.booked.classes {
     is_same_class(booked, @schedule.classes[at])
       and @schedule.classes[at].people <= booked.people
       and (@schedule.classes[at].start - booked.start).abs() <= @request.max_move
   }
-  // No room is double-booked, and no class is outside opening hours.
+  // No room or instructor is double-booked, and no class is outside opening hours.
   claim timetable.is_runnable(@schedule.classes, @request.gym.hours)
   // The manager's own fan starts stay, and every start is one that its fan can make.
   claim keeps_starts(@request, @schedule.fan_starts)
@@ -46,6 +46,7 @@ spec fn is_same_class(a: Class, b: Class) -> Bool {
     and a.minutes == b.minutes
     and a.effort == b.effort
     and a.is_fixed == b.is_fixed
+    and a.instructor == b.instructor
 }
 
 // Returns true if the timetable is one that the manager could be offered, whatever its air is like.

@@ -13,6 +13,7 @@ pub table Effort | liters_per_hour: Int {
 pub type People = Int where 0 <= it <= 1000
 pub type Length = Int where 1 <= it <= 24 * 60
 
+// `instructor` is a key, which is the same for every spelling of one name.
 pub data Class {
   name: Text,
   room: Size,
@@ -21,21 +22,26 @@ pub data Class {
   people: People,
   effort: Effort,
   is_fixed: Bool = false,
+  instructor: Text? = none,
 }
 
 pub fn Class.end(self) -> Int { @start + @minutes }
 
 pub data Hours { opens: Minute, closes: Minute } where opens < closes
 
-// Each number is a class's position in the timetable.
+// Each number is a class's position in the timetable. A room or an instructor can be double-booked.
 pub type Conflict = outside_hours(Size) | double_booked(Size, Size)
+
+pub spec fn have_room_or_instructor_in_common(a: Class, b: Class) -> Bool {
+  a.room == b.room or (a.instructor is not none and a.instructor == b.instructor)
+}
 
 pub spec fn is_runnable(classes: [Class], hours: Hours) -> Bool {
   every at, class in classes {
     hours.opens <= class.start
       and class.start + class.minutes <= hours.closes
       and every other in classes[..at] {
-        other.room != class.room
+        not have_room_or_instructor_in_common(other, class)
           or other.start + other.minutes <= class.start
           or class.start + class.minutes <= other.start
       }
@@ -47,7 +53,7 @@ pub fn find_conflict(classes: [Class], hours: Hours) -> Conflict? {
 
   for at, class in classes {
     if class.start < hours.opens or class.end() > hours.closes { return :outside_hours(at) }
-    if classes[..at].find_where(other => shares_room_with(class, other)) is some(other) {
+    if classes[..at].find_where(other => clashes_with(class, other)) is some(other) {
       return :double_booked(other, at)
     }
   }
@@ -55,8 +61,14 @@ pub fn find_conflict(classes: [Class], hours: Hours) -> Conflict? {
   none
 }
 
-fn shares_room_with(a: Class, b: Class) -> Bool {
-  a.room == b.room and max(a.start, b.start) < min(a.end(), b.end())
+pub fn Class.shares_with(self, other: Class) -> Bool {
+  claim result == have_room_or_instructor_in_common(self, other)
+
+  @room == other.room or (@instructor is not none and @instructor == other.instructor)
+}
+
+fn clashes_with(a: Class, b: Class) -> Bool {
+  max(a.start, b.start) < min(a.end(), b.end()) and a.shares_with(b)
 }
 
 // The liters an hour that a class breathes out during this minute.

@@ -19,3 +19,12 @@ test "people breathe from a class's first minute to its last" {
   expect exhaled(classes, 2, each(600, 659)) == [0, 1080]
   expect exhaled(classes, 2, each(599, 660)) == [0, 0]
 }
+
+test "an instructor may go straight to another room, but can't be in two" {
+  first = Class { ..hour_at(600), instructor: "ana" }
+  second = Class { ..hour_at(659, room: 1), instructor: "ana" }
+  expect find_conflict([first, second], hours) == :double_booked(0, 1)
+  expect find_conflict([first, Class { ..second, start: 660 }], hours) is none
+  expect find_conflict([first, Class { ..second, instructor: "ben" }], hours) is none
+  expect find_conflict([first, Class { ..second, instructor: none }], hours) is none
+}
