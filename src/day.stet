@@ -7,7 +7,7 @@ import ./building { Building }
 import ./clock { Minute }
 import ./equations { State, ppb_at, state_at }
 import ./fans { Control, Fan, Ppm, Run }
-import ./timetable { Class, Hours, breath, breath_before }
+import ./timetable { Changeover, Class, Hours, breath, breath_before }
 
 // What a person who exhales one liter an hour adds in a minute.
 const amount_per_minute = air.amount_per_liter * air.steps_per_minute
@@ -19,6 +19,7 @@ pub data Gym {
   control: Control,
   outdoor_ppm: Ppm,
   limit_ppm: Ppm,
+  changeover: Changeover = 0,
 }
 
 // Classes may share a name and a time, but not a room as well.

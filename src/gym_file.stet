@@ -7,7 +7,7 @@ import ./clock { Minute }
 import ./day { Schedule }
 import ./fans { Control, LagSeconds, Ppm, Watts }
 import ./meaning
-import ./timetable { Effort, Length, People }
+import ./timetable { Changeover, Effort, Length, People }
 
 pub type Name = Text
   where not it.is_blank() and not it.char_list().any(c => c.is_unsafe_to_print()),
@@ -27,6 +27,7 @@ pub data GymFile {
   outdoor_ppm: Ppm = 420,
   limit_ppm: Ppm,
   control: Control = :timers,
+  changeover_minutes: Changeover? = none,
   rooms: List<Room>,
   doors: List<Door> = [],
   ducts: List<Duct> = [],

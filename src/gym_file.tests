@@ -28,3 +28,9 @@ test "a misspelled field is refused" {
   expect refusal(`"fixed"`, `"fxed"`)
     == `"classes[1]": line 62: fxed isn't allowed here. Did you mean fixed?`
 }
+
+test "a changeover is from 0 to 120 minutes" {
+  (minutes, is_accepted) = each((-1, false), (0, true), (120, true), (121, false))
+  expect refusal(`"outdoor_ppm": 420`, "\"changeover_minutes\": {minutes}")
+    == if is_accepted { "accepted" } else { `line 4: "changeover_minutes": must be 0 to 120` }
+}

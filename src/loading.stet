@@ -49,6 +49,7 @@ pub fn load(file: GymFile) -> (Gym, Schedule) {
     control: file.control,
     outdoor_ppm: file.outdoor_ppm,
     limit_ppm: file.limit_ppm,
+    changeover: file.changeover_minutes else 0,
   }
 
   classes = file.classes.map(class => load_class(file, class))

@@ -204,3 +204,10 @@ test "every command refuses an instructor who's in two places" with scenarios {
     expect run_command("{command} gym.json") == CommandResult { exit_code: 2, stderr }
   })
 }
+
+test "suggest leaves time to change over" with scenarios {
+  name = "short_changeover"
+  with_gym(studio_file("{name}.json"), () => {
+    expect run_command("suggest gym.json") == CommandResult { stdout: studio_file("{name}.txt") }
+  })
+}

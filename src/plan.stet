@@ -27,8 +27,28 @@ pub type Plan { pub readonly request: read Request, pub readonly schedule: Sched
   }
   // No room or instructor is double-booked, and no class is outside opening hours.
   claim timetable.is_runnable(@schedule.classes, @request.gym.hours)
+  // No changeover is cut short.
+  claim keeps_changeovers(@request, @schedule.classes)
   // The manager's own fan starts stay, and every start is one that its fan can make.
   claim keeps_starts(@request, @schedule.fan_starts)
+
+// Two classes with a room or an instructor in common have the changeover between them. If they had
+// one in common as booked, it's enough to be as far apart as they were.
+spec fn keeps_changeovers(request: Request, classes: [Class]) -> Bool {
+  booked = request.booked.classes
+  classes.size == booked.size and every a in 0..classes.size {
+    every b in 0..a {
+      not timetable.have_room_or_instructor_in_common(classes[a], classes[b])
+        or minutes_between(classes[a], classes[b]) >= request.gym.changeover
+        or (timetable.have_room_or_instructor_in_common(booked[a], booked[b])
+          and minutes_between(classes[a], classes[b]) >= minutes_between(booked[a], booked[b]))
+    }
+  }
+}
+
+spec fn minutes_between(a: Class, b: Class) -> Int {
+  if a.start < b.start { b.start - (a.start + a.minutes) } else { a.start - (b.start + b.minutes) }
+}
 
 pub spec fn keeps_starts(request: Request, fan_starts: [List<Run>]) -> Bool {
   fan_starts.size == request.gym.building.fans.size
@@ -59,7 +79,24 @@ pub fn Request.allows(self, classes: [Class]) -> Bool {
     if class != (Class { ..booked, start: class.start, people: class.people }) { return false }
   }
 
-  timetable.find_conflict(classes, @gym.hours) is none
+  timetable.find_conflict(classes, @gym.hours) is none and @allows_gaps(classes)
+}
+
+fn Request.allows_gaps(self, classes: [Class]) -> Bool {
+  for a, class in classes {
+    for b, other in classes[..a] {
+      if class.shares_with(other) and class.gap_to(other) < @least_gap(a, b) { return false }
+    }
+  }
+
+  true
+}
+
+// The minutes that two classes need between them while they share a room or an instructor.
+pub fn Request.least_gap(self, a: Size, b: Size) -> Int {
+  booked = @booked.classes
+  if not booked[a].shares_with(booked[b]) { return @gym.changeover }
+  min(booked[a].gap_to(booked[b]), @gym.changeover)
 }
 
 fn Request.allows_starts(self, fan_starts: [List<Run>]) -> Bool {

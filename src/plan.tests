@@ -61,3 +61,26 @@ test "a day that's over the limit isn't a plan" {
   request.gym.limit_ppm -= 1
   expect Plan.of(request, request.booked) is none
 }
+
+// Takes a second class that's booked this long after the first, and tries it at another distance.
+fn allows_gap(second: Booking, instructor: Text?, gap: Int) -> Bool {
+  sketch = Sketch { bookings: [Booking {}, second] }
+  var booked = sketch.schedule()
+  booked.classes[1].start = 640 + second.gap
+  for edit class in booked.classes { class.instructor = instructor }
+  request = Request { gym: Gym { ..sketch.gym(), changeover: 10 }, booked, max_move: 30 }
+  var classes = copy request.booked.classes
+  classes[1].start = 640 + gap
+  request.allows(classes)
+}
+
+test "a shared room or instructor gets the changeover, or as much of it as was booked" {
+  (is_next_door, instructor) = each<(Bool, Text?)>((false, none), (true, "ana"))
+  (gap, least) = each((15, 10), (10, 10), (3, 3), (0, 0))
+  expect allows_gap(Booking { is_next_door, gap }, instructor, least)
+  expect not allows_gap(Booking { is_next_door, gap }, instructor, least - 1)
+}
+
+test "classes that share nothing need no changeover" {
+  expect allows_gap(Booking { is_next_door: true, gap: 15 }, none, each(0, -10))
+}

@@ -13,6 +13,9 @@ pub table Effort | liters_per_hour: Int {
 pub type People = Int where 0 <= it <= 1000
 pub type Length = Int where 1 <= it <= 24 * 60
 
+// The minutes that it takes to clear a room, or for an instructor to get to the next class.
+pub type Changeover = Int where 0 <= it <= 120
+
 // `instructor` is a key, which is the same for every spelling of one name.
 pub data Class {
   name: Text,
@@ -26,6 +29,12 @@ pub data Class {
 }
 
 pub fn Class.end(self) -> Int { @start + @minutes }
+
+// The minutes from the end of the earlier class to the start of the later. It's negative if they
+// overlap.
+pub fn Class.gap_to(self, other: Class) -> Int {
+  max(@start, other.start) - min(@end(), other.end())
+}
 
 pub data Hours { opens: Minute, closes: Minute } where opens < closes
 
@@ -67,9 +76,7 @@ pub fn Class.shares_with(self, other: Class) -> Bool {
   @room == other.room or (@instructor is not none and @instructor == other.instructor)
 }
 
-fn clashes_with(a: Class, b: Class) -> Bool {
-  max(a.start, b.start) < min(a.end(), b.end()) and a.shares_with(b)
-}
+fn clashes_with(a: Class, b: Class) -> Bool { a.gap_to(b) < 0 and a.shares_with(b) }
 
 // The liters an hour that a class breathes out during this minute.
 pub spec fn breath(class: Class, minute: Int) -> Int {
