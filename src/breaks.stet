@@ -20,7 +20,7 @@ pub fn spread(request: Request, take draft: Schedule) -> Schedule {
       for distance in grid..=2 * request.max_move by grid {
         for minutes in [distance, -distance] {
           if least == 0 { return draft }
-          moved = pushed(classes, at, minutes) else continue
+          moved = pushed(request, classes, at, minutes) else continue
           if not request.allows(moved) { continue }
           trial = Schedule { classes: moved, fan_starts: copy draft.fan_starts }
           excess = day.excess(request.gym, trial)
@@ -33,32 +33,31 @@ pub fn spread(request: Request, take draft: Schedule) -> Schedule {
   }
 }
 
-// Moves a class, along with each one in its room that it would run into, so that their order stays
-// the same. Returns none if one would leave the day.
-fn pushed(classes: [Class], at: Size, minutes: Int) -> List<Class>? {
+// Moves a class, along with each one that it would crowd, in its room or with its instructor, and
+// those that they would crowd in turn. Their order stays the same. Returns none if one would leave
+// the day.
+fn pushed(request: Request, classes: [Class], at: Size, minutes: Int) -> List<Class>? {
   var moved = copy classes
-  mover = classes[at]
   direction = minutes.sign()
   ahead = List
     .filled_by(classes.size, other => other)
-    .filter(
-      other => classes[other].room == mover.room
-        and (classes[other].start - mover.start).sign() == direction
-    )
+    .filter(other => (classes[other].start - classes[at].start).sign() == direction)
     .sorted_by(other => classes[other].start * direction)
 
-  moved[at].start = try Minute.of(mover.start + minutes)
-  var last = at
+  moved[at].start = try Minute.of(classes[at].start + minutes)
+  var pushers: List<Size> = [at]
   for next in ahead {
-    overlap = if direction > 0 {
-      moved[last].end() - moved[next].start
-    } else {
-      moved[next].end() - moved[last].start
+    var shortfall = 0
+    for pusher in pushers {
+      if not moved[pusher].shares_with(moved[next]) { continue }
+      (first, second) = if direction > 0 { (pusher, next) } else { (next, pusher) }
+      gap = moved[second].start - moved[first].end()
+      shortfall = max(shortfall, request.least_gap(first, second) - gap)
     }
 
-    if overlap <= 0 { break }
-    moved[next].start = try Minute.of(moved[next].start + overlap.round_up(grid) * direction)
-    last = next
+    if shortfall == 0 { continue }
+    moved[next].start = try Minute.of(moved[next].start + shortfall.round_up(grid) * direction)
+    pushers.push(next)
   }
 
   moved
