@@ -11,6 +11,7 @@ pub fn describe(plan: Plan) -> Text {
 
   changes = section("Fan starts", fan_lines(plan))
     + section("Breaks", move_lines(plan))
+    + section("Room changes", room_lines(plan))
     + section("Attendance caps", cap_lines(plan))
   "{changes}{warnings}The whole day, rerun with these changes:\n{rerun}"
 }
@@ -45,11 +46,29 @@ fn move_lines(plan: Plan) -> List<Text> {
   lines
 }
 
-// A class goes by its booked time, since its new one may be the time that another was booked for.
+fn room_lines(plan: Plan) -> List<Text> {
+  gym = plan.request.gym
+  var lines = List<Text>()
+  for at, class in plan.schedule.classes {
+    booked = plan.request.booked.classes[at]
+    if class.room == booked.room { continue }
+    lines.push("Move {gym.label(booked)} to \"{gym.building.rooms[class.room].name}\".")
+  }
+
+  lines
+}
+
+// A class goes by its booked time and room, since another may have been booked for its new ones.
 fn class_label(plan: Plan, at: Size) -> Text {
   booked = plan.request.booked.classes[at]
-  start = plan.schedule.classes[at].start
-  moved = if start == booked.start { "" } else { " (now at {clock.show(start)})" }
+  class = plan.schedule.classes[at]
+  var changes = ""
+  if class.start != booked.start { changes.add(" at {clock.show(class.start)}") }
+  if class.room != booked.room {
+    changes.add(" in \"{plan.request.gym.building.rooms[class.room].name}\"")
+  }
+
+  moved = if changes.is_empty() { "" } else { " (now{changes})" }
   "{plan.request.gym.label(booked)}{moved}"
 }
 

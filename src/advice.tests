@@ -76,6 +76,21 @@ test "classes with one name are told apart by their rooms and their booked times
   ]
 }
 
+test "a class that changes rooms is named as booked, with where it is now" {
+  sketch = Sketch { next_door: 300, limit: 3000, bookings: [Booking {}] }
+  var booked = sketch.schedule()
+  booked.classes[0].usable_rooms = [true, true]
+  request = plan.Request { gym: sketch.gym(), booked, max_move: 30 }
+  var schedule = caps.with_people(request.booked, 0, 4)
+  schedule.classes[0].room = 1
+  (start, now) = each((610, `(now in "Next door")`), (620, `(now at 10:20 in "Next door")`))
+  schedule.classes[0].start = start
+  changed = try Plan.of(request, schedule)
+  expect room_lines(changed) == [`Move "Class 1" at 10:10 in "Studio" to "Next door".`]
+  expect cap_lines(changed)
+    == ["Limit \"Class 1\" at 10:10 in \"Studio\" {now} to 4, down from 10."]
+}
+
 fn time(word: Str) -> Time {
   Time { minute: clock.parse(word.trim_chars(ascii_set(".,"))) else panic("it's a time") }
 }

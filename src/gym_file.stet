@@ -59,6 +59,16 @@ pub data Class {
   effort: Effort,
   fixed: Bool = false,
   instructor: Name? = none,
+  other_rooms: List<Name>? = none,
+}
+
+// A class that leaves its booked room keeps that among its other rooms.
+fn Class.move_to(edit self, room: Name) {
+  if room == @room { return }
+  var others: List<Name> = @other_rooms else []
+  others.push_unique(@room)
+  @other_rooms = others
+  @room = room
 }
 
 pub GymFile is Json { is_saved = true }
@@ -79,11 +89,16 @@ pub fn parse(text: Str) -> GymFile {
 pub fn GymFile.with_schedule(take self, schedule: Schedule) -> GymFile {
   require schedule.classes.size == @classes.size and schedule.fan_starts.size == @fans.size
 
-  // Only the classes' times and people change, and the fans' starts.
+  // Only the classes' times, rooms and people change, and the fans' starts.
   claim result == GymFile { ..old self, classes: result.classes, fans: result.fans }
   claim result.classes.size == schedule.classes.size and every at, class in schedule.classes {
-    result.classes[at]
-      == Class { ..(old @classes)[at], start: Time { minute: class.start }, people: class.people }
+    result.classes[at] == Class {
+      ..(old @classes)[at],
+      start: Time { minute: class.start },
+      people: class.people,
+      room: result.rooms[class.room].name,
+      other_rooms: result.classes[at].other_rooms,
+    } and keeps_rooms((old @classes)[at], result.classes[at])
   }
 
   claim result.fans.size == schedule.fan_starts.size and every at, runs in schedule.fan_starts {
@@ -94,6 +109,7 @@ pub fn GymFile.with_schedule(take self, schedule: Schedule) -> GymFile {
   for at, class in schedule.classes {
     @classes[at].start = Time { minute: class.start }
     @classes[at].people = class.people
+    @classes[at].move_to(@rooms[class.room].name)
   }
 
   for at, runs in schedule.fan_starts {
@@ -103,6 +119,14 @@ pub fn GymFile.with_schedule(take self, schedule: Schedule) -> GymFile {
   }
 
   self
+}
+
+spec fn keeps_rooms(was: Class, now: Class) -> Bool {
+  if now.room == was.room or meaning.lists(was, was.room) {
+    return now.other_rooms == was.other_rooms
+  }
+
+  now.other_rooms is some(others) and others == (was.other_rooms else []) + [was.room]
 }
 
 pub fn GymFile.to_text(self) -> Text {

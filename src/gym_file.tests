@@ -34,3 +34,17 @@ test "a changeover is from 0 to 120 minutes" {
   expect refusal(`"outdoor_ppm": 420`, "\"changeover_minutes\": {minutes}")
     == if is_accepted { "accepted" } else { `line 4: "changeover_minutes": must be 0 to 120` }
 }
+
+test "a class that changes rooms keeps the booked one among its others, once" {
+  var class = copy parse(evening).classes[0]
+  class.other_rooms = ["Yoga", "Lobby"]
+  class.move_to("Cycling")
+  expect class.other_rooms == ["Yoga", "Lobby"]
+  class.move_to("Yoga")
+  class.move_to("Lobby")
+  expect class.room == "Lobby" and class.other_rooms == ["Yoga", "Lobby", "Cycling"]
+}
+
+test "a file with no instructors, other rooms or changeover is saved with none" {
+  expect not parse(evening).to_text().contains(each("instructor", "other_rooms", "changeover"))
+}

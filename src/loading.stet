@@ -269,15 +269,21 @@ fn load_runs(fan: gym_file.Fan, runs: [gym_file.Run]) -> List<Run> {
 fn load_class(file: GymFile, class: gym_file.Class) -> Class {
   claim if succeeds { meaning.is_class(file.rooms, class, result) }
 
+  user = "class \"{class.name}\""
+  room = find_room(file, class.room, user)
+  others = class.other_rooms else []
+  for name in others { _ = find_room(file, name, user) }
+
   Class {
     name: class.name,
-    room: find_room(file, class.room, "class \"{class.name}\""),
+    room,
     start: class.start.minute,
     minutes: class.minutes,
     people: class.people,
     effort: class.effort,
     is_fixed: class.fixed,
     instructor: class.instructor.map(name => unicode.name_key(name)),
+    usable_rooms: file.rooms.map(other => other.name == class.room or others.has(other.name)),
   }
 }
 

@@ -118,3 +118,15 @@ test "an instructor's overlap is refused however the name is spelled, even withi
       + `and "Zoë" teaches both`
   expect load(file) fails Refusal(refusal) and refusal.message == message
 }
+
+test "other_rooms may repeat a room or name the class's own, but has to name rooms" {
+  var file = gym_file.parse(evening)
+  file.classes[0].other_rooms = ["Lobby", "Cycling", "Lobby"]
+  expect load(file).1.classes[0].usable_rooms == [true, false, true]
+
+  // The second class is fixed.
+  name = each("Pool", "outside", "yoga")
+  file.classes[1].other_rooms = ["Yoga", gym_file.Name(name)]
+  expect load(file) fails Refusal(refusal)
+    and refusal.message == "class \"Power spin\" names \"{name}\", which isn't one of the rooms"
+}

@@ -206,7 +206,7 @@ test "every command refuses an instructor who's in two places" with scenarios {
 }
 
 test "suggest leaves time to change over" with scenarios {
-  name = "short_changeover"
+  name = each("short_changeover", "pushed")
   with_gym(studio_file("{name}.json"), () => {
     expect run_command("suggest gym.json") == CommandResult { stdout: studio_file("{name}.txt") }
   })

@@ -37,6 +37,14 @@ pub spec fn is_class(rooms: [Room], written: gym_file.Class, class: timetable.Cl
     and class.effort == written.effort
     and class.is_fixed == written.fixed
     and class.instructor == written.instructor.map(name => unicode.name_key(name))
+    and class.usable_rooms.size == rooms.size
+    and every at, is_usable in class.usable_rooms {
+      is_usable == (rooms[at].name == written.room or lists(written, rooms[at].name))
+    }
+}
+
+pub spec fn lists(class: gym_file.Class, room: Str) -> Bool {
+  class.other_rooms is some(names) and any name in names { name == room }
 }
 
 pub spec fn are_rooms(written: [Room], rooms: [building.Room]) -> Bool {

@@ -17,9 +17,16 @@ pub type Plan { pub readonly request: read Request, pub readonly schedule: Sched
   // No class is dropped, and a fixed one never moves.
   claim @schedule.classes.size == @request.booked.classes.size
   claim every at, booked in @request.booked.classes {
-    if booked.is_fixed { @schedule.classes[at].start == booked.start }
+    if booked.is_fixed {
+      @schedule.classes[at].start == booked.start and @schedule.classes[at].room == booked.room
+    }
   }
-  // A class keeps its room, length, effort and instructor, gains nobody, and stays near its time.
+  // A class is in its booked room, or one that was listed for it.
+  claim every at, booked in @request.booked.classes {
+    @schedule.classes[at].room == booked.room
+      or booked.usable_rooms.get(@schedule.classes[at].room) == true
+  }
+  // A class keeps its length, effort and instructor, gains nobody, and stays near its time.
   claim every at, booked in @request.booked.classes {
     is_same_class(booked, @schedule.classes[at])
       and @schedule.classes[at].people <= booked.people
@@ -62,11 +69,11 @@ pub spec fn keeps_starts(request: Request, fan_starts: [List<Run>]) -> Bool {
 
 spec fn is_same_class(a: Class, b: Class) -> Bool {
   a.name == b.name
-    and a.room == b.room
     and a.minutes == b.minutes
     and a.effort == b.effort
     and a.is_fixed == b.is_fixed
     and a.instructor == b.instructor
+    and a.usable_rooms == b.usable_rooms
 }
 
 // Returns true if the timetable is one that the manager could be offered, whatever its air is like.
@@ -76,10 +83,19 @@ pub fn Request.allows(self, classes: [Class]) -> Bool {
     class = classes[at]
     leeway = if booked.is_fixed { 0 } else { @max_move }
     if (class.start - booked.start).abs() > leeway or class.people > booked.people { return false }
-    if class != (Class { ..booked, start: class.start, people: class.people }) { return false }
+    if not @allows_room(at, class.room) { return false }
+    if class
+        != (Class { ..copy booked, room: class.room, start: class.start, people: class.people }) {
+      return false
+    }
   }
 
   timetable.find_conflict(classes, @gym.hours) is none and @allows_gaps(classes)
+}
+
+pub fn Request.allows_room(self, at: Size, room: Size) -> Bool {
+  booked = @booked.classes[at]
+  room == booked.room or (not booked.is_fixed and booked.usable_rooms.get(room) == true)
 }
 
 fn Request.allows_gaps(self, classes: [Class]) -> Bool {

@@ -84,3 +84,28 @@ test "a shared room or instructor gets the changeover, or as much of it as was b
 test "classes that share nothing need no changeover" {
   expect allows_gap(Booking { is_next_door: true, gap: 15 }, none, each(0, -10))
 }
+
+test "a class may only change to a listed room, and only if it isn't fixed" {
+  (at, is_listed) = (each(0, 1), each(false, true))
+  var request = two_classes()
+  request.booked.classes[at].usable_rooms = [true, is_listed]
+  var classes = copy request.booked.classes
+  classes[at].room = 1
+  expect request.allows(classes) == (at == 1 and is_listed)
+  classes[at].room = 2
+  expect not request.allows(classes)
+}
+
+test "classes that only come to share a room need the whole changeover, unless they shared an instructor" {
+  instructor = each<Text?>(none, "ana")
+  sketch = Sketch { bookings: [Booking {}, Booking { is_next_door: true }] }
+  var booked = sketch.schedule()
+  booked.classes[1] = Class { ..booked.classes[1], start: 645, usable_rooms: [true, true] }
+  for edit class in booked.classes { class.instructor = instructor }
+  request = Request { gym: Gym { ..sketch.gym(), changeover: 10 }, booked, max_move: 30 }
+  var classes = copy request.booked.classes
+  classes[1].room = 0
+  expect request.allows(classes) == (instructor is not none)
+  classes[1].start = 650
+  expect request.allows(classes)
+}

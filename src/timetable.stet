@@ -16,7 +16,8 @@ pub type Length = Int where 1 <= it <= 24 * 60
 // The minutes that it takes to clear a room, or for an instructor to get to the next class.
 pub type Changeover = Int where 0 <= it <= 120
 
-// `instructor` is a key, which is the same for every spelling of one name.
+// `instructor` is a key, which is the same for every spelling of one name. `usable_rooms` says of
+// each room whether the class was booked in it or has it listed, so a room change leaves it alone.
 pub data Class {
   name: Text,
   room: Size,
@@ -26,6 +27,7 @@ pub data Class {
   effort: Effort,
   is_fixed: Bool = false,
   instructor: Text? = none,
+  usable_rooms: List<Bool> = [],
 }
 
 pub fn Class.end(self) -> Int { @start + @minutes }
