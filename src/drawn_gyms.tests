@@ -120,3 +120,24 @@ pub fn draw(seed: u64) -> GymFile {
   rng.shuffle(edit file.classes)
   file
 }
+
+// The same gym, with a changeover, instructors and other rooms.
+pub fn draw_flexible(seed: u64) -> GymFile {
+  var file = draw(seed), rng = random.new(~seed)
+  file.changeover_minutes = [0, 5, between(edit rng, 0, 30)][rng.below(3)]
+  rooms = file.rooms.map(room => "{room.name}")
+  for at in 0..file.classes.size {
+    file.classes[at].other_rooms = some_of(edit rng, rooms, 0).map(room => gym_file.Name(room))
+    name = ["Ana", "Ben"][rng.below(2)]
+    class = file.classes[at]
+    is_busy = file.classes[..at].any(other => {
+      other.instructor == gym_file.Name(name)
+        and other.start.minute < class.start.minute + class.minutes
+        and class.start.minute < other.start.minute + other.minutes
+    })
+
+    if not is_busy and rng.below(4) > 0 { file.classes[at].instructor = gym_file.Name(name) }
+  }
+
+  file
+}

@@ -211,3 +211,10 @@ test "suggest leaves time to change over" with scenarios {
     expect run_command("suggest gym.json") == CommandResult { stdout: studio_file("{name}.txt") }
   })
 }
+
+test "suggest changes studios before it turns people away" with scenarios {
+  (name, command) = ("fixed", "suggest gym.json --only rooms --only caps")
+  with_gym(studio_file("{name}.json"), () => {
+    expect run_command(command) == CommandResult { stdout: studio_file("{name}.txt") }
+  })
+}

@@ -5,9 +5,10 @@ import ./caps
 import ./day { Schedule }
 import ./fan_starts
 import ./plan { Plan, Request }
+import ./rooms
 import ./trades
 
-pub type Remedy = fans | breaks | caps
+pub type Remedy = fans | breaks | rooms | caps
 
 // Returns none if no plan was found. There always is one if caps may be used.
 pub fn suggest(request: Request, remedies: [Remedy]) -> Plan? {
@@ -29,13 +30,24 @@ pub fn suggest(request: Request, remedies: [Remedy]) -> Plan? {
 
   plans = drafts.filter_map(draft => complete(request, draft, remedies))
   var best = try plans.min_by(plan => plan.places_lost())
+  settle(edit best, may_change_rooms: false)
 
-  // With sensors, any change can make room for another, so go on until there's none.
-  while caps.restore_places(edit best)
-    or trades.make_all(edit best)
-    or breaks.undo_moves(edit best)
-    or fan_starts.trim(edit best) {}
+  // The plan without room changes is finished first, since they have to seat more than it does.
+  if remedies.has(:rooms) and rooms.seat_more(edit best) {
+    settle(edit best, may_change_rooms: true)
+  }
+
   best
+}
+
+// Hands out the places that there are, and takes back the changes that aren't needed for them.
+fn settle(edit plan: Plan, may_change_rooms: Bool) {
+  // With sensors, any change can make room for another, so go on until there's none.
+  while caps.restore_places(edit plan)
+    or trades.make_all(edit plan)
+    or (may_change_rooms and (rooms.seat_more(edit plan) or rooms.undo_changes(edit plan)))
+    or breaks.undo_moves(edit plan)
+    or fan_starts.trim(edit plan) {}
 }
 
 fn complete(request: Request, draft: Schedule, remedies: [Remedy]) -> Plan? {

@@ -1,0 +1,124 @@
+// Finds room changes, for one class or for two that swap.
+import parallel
+import ./caps
+import ./day { Rerun, Schedule }
+import ./plan { Plan, Request }
+import ./timetable { Class }
+import ./trades
+
+// Classes and rooms go by their positions.
+type Change = move(at: Size, room: Size) | swap(Size, Size)
+
+// Returns every change that keeps to the classes' listed rooms, whether or not those are free.
+fn changes(request: Request, classes: [Class]) -> List<Change> {
+  var found = List<Change>()
+  for at, class in classes {
+    for room in 0..class.usable_rooms.size {
+      if room != class.room and request.allows_room(at, room) { found.push(:move(at, room)) }
+    }
+  }
+
+  for a, class in classes {
+    for b, other in classes[..a] {
+      if class.room != other.room
+          and request.allows_room(a, other.room)
+          and request.allows_room(b, class.room) {
+        found.push(:swap(a, b))
+      }
+    }
+  }
+
+  found
+}
+
+fn changed(take classes: List<Class>, change: Change) -> List<Class> {
+  match change {
+    :move(at, room) => classes[at].room = room
+    :swap(a, b) => (classes[a].room, classes[b].room) = (classes[b].room, classes[a].room)
+  }
+
+  classes
+}
+
+// Returns the ways to make a change that could be offered, whatever their air is like.
+fn versions(request: Request, schedule: Schedule, change: Change) -> List<Schedule> {
+  classes = changed(schedule.classes, change)
+  if not request.allows(classes) { return [] }
+  [Schedule { classes, fan_starts: schedule.fan_starts }]
+}
+
+// Makes the changes that let more people into capped classes, and returns true if there were any.
+pub fn seat_more(edit plan: Plan) -> Bool {
+  if plan.places_lost() == 0 { return false }
+  all = changes(plan.request, plan.schedule.classes)
+  helps = parallel.map(all, change => fuller_version(plan, change) is not none)
+
+  var has_changed = false
+  for at, change in all {
+    if not helps[at] { continue }
+
+    // An earlier change may have taken the room.
+    fuller = fuller_version(plan, change) else continue
+    if not plan.adopt(fuller) { panic("a room change that's found passes") }
+    has_changed = true
+    while caps.restore_places(edit plan) {}
+  }
+
+  has_changed
+}
+
+fn fuller_version(plan: Plan, change: Change) -> Schedule? {
+  for version in versions(plan.request, plan.schedule, change) {
+    if with_one_more(plan.request, version) is some(fuller) { return fuller }
+  }
+
+  none
+}
+
+// Returns a day that passes with one more person in one of the capped classes.
+fn with_one_more(request: Request, schedule: Schedule) -> Schedule? {
+  classes = schedule.classes
+  in_time_order = List.filled_by(classes.size, at => Size(at)).sorted_by(at => classes[at].start)
+  var rerun = Rerun.new(request.gym, schedule)
+  for at in in_time_order {
+    people = classes[at].people + 1
+    if people > request.booked.classes[at].people { continue }
+    rerun.run_until(classes[at].start)
+    var trial = copy rerun
+    trial.set_people(at, people)
+    if trial.passes() { return caps.with_people(schedule, at, people) }
+  }
+
+  none
+}
+
+// Brings classes back to their booked rooms where the plan can bear it, and returns true if any
+// came back.
+pub fn undo_changes(edit plan: Plan) -> Bool {
+  var has_changed = false
+  for change in changes(plan.request, plan.schedule.classes) {
+    if not leads_back(plan, change) { continue }
+    for version in versions(plan.request, plan.schedule, change) {
+      if plan.adopt(copy version) {
+        has_changed = true
+
+        // This may have made room for a trade, which the next change back could use up.
+        _ = trades.make_all(edit plan)
+        break
+      }
+    }
+  }
+
+  has_changed
+}
+
+fn leads_back(plan: Plan, change: Change) -> Bool {
+  classes = plan.schedule.classes
+  booked = plan.request.booked.classes
+  match change {
+    :move(at, room) => classes[at].room != room and room == booked[at].room
+    :swap(a, b) => classes[a].room != classes[b].room
+      and classes[a].room == booked[b].room
+      and classes[b].room == booked[a].room
+  }
+}

@@ -1,0 +1,106 @@
+// These check plans against the ticket's words, on the gym file itself and with whole days.
+import ./drawn_gyms
+import ./gym_file { GymFile }
+import ./loading
+import ./planner { Remedy }
+import ./saving
+
+fn planned(written: GymFile, remedies: [Remedy]) -> GymFile? {
+  (gym, booked) = loading.load(written)
+  request = Request { gym, booked, max_move: 15 }
+  saving.revised(written, try planner.suggest(request, remedies))
+}
+
+fn seated(file: GymFile) -> Int { file.classes.sum(class => Int(class.people)) }
+
+fn passes(file: GymFile) -> Bool {
+  (gym, schedule) = loading.load(file)
+  day.run(gym, schedule).is_within(gym.limit_ppm)
+}
+
+// Returns none if the classes share neither a room nor an instructor.
+fn shared_gap(a: gym_file.Class, b: gym_file.Class) -> Int? {
+  if a.room != b.room and (a.instructor is none or a.instructor != b.instructor) { return none }
+  max(b.start.minute - a.start.minute - a.minutes, a.start.minute - b.start.minute - b.minutes)
+}
+
+fn keeps_rules(written: GymFile, file: GymFile) -> Bool {
+  changeover = written.changeover_minutes else 0
+  for a, booked in written.classes {
+    class = file.classes[a]
+    if booked.fixed and (class.room != booked.room or class.start != booked.start) { return false }
+    if class.room != booked.room and not (booked.other_rooms else []).has(class.room) {
+      return false
+    }
+
+    for b in 0..a {
+      gap = shared_gap(class, file.classes[b]) else continue
+      had = shared_gap(booked, written.classes[b]) else changeover
+      if gap < changeover and gap < had { return false }
+    }
+  }
+
+  true
+}
+
+// Returns the file with each one class in another room, and with each two swapped.
+fn rearranged(file: GymFile) -> List<GymFile> {
+  var found = List<GymFile>()
+  for a, class in file.classes {
+    for room in file.rooms {
+      var moved = copy file
+      moved.classes[a].room = copy room.name
+      found.push(moved)
+    }
+
+    for b, other in file.classes[..a] {
+      var swapped = copy file
+      swapped.classes[a].room = copy other.room
+      swapped.classes[b].room = copy class.room
+      found.push(swapped)
+    }
+  }
+
+  found.filter(trial => trial != file)
+}
+
+fn check_plan(written: GymFile, file: GymFile) {
+  expect keeps_rules(written, file) and passes(file)
+  for trial in rearranged(file) {
+    if not keeps_rules(written, trial) { continue }
+    var all_go_back = true
+    for at, class in trial.classes {
+      booked = written.classes[at]
+      if class.room != file.classes[at].room and class.room != booked.room { all_go_back = false }
+      if class.people == booked.people { continue }
+      var fuller = copy trial
+      fuller.classes[at].people += 1
+      expect not passes(fuller)
+    }
+
+    expect not (all_go_back and passes(trial))
+  }
+}
+
+test "a plan keeps every rule, and leaves no room change that seats more or goes back" (
+  seed: u64,
+  remedies: List<Remedy>,
+) {
+  set_time_limit(120s)
+  written = drawn_gyms.draw_flexible(seed)
+  if planned(written, remedies + [:rooms]) is some(file) { check_plan(written, file) }
+}
+
+test "rooms only change if that's allowed, and seats more or makes the only plan" (
+  seed: u64,
+  without: Set<Remedy>,
+) {
+  set_time_limit(120s)
+  written = drawn_gyms.draw_flexible(seed)
+  remedies = Remedy.all.filter(remedy => remedy is not :rooms and not without.has(remedy))
+  in_place = planned(written, remedies) else return
+  expect keeps_rules(written, in_place)
+  expect in_place.classes.map(class => class.room) == written.classes.map(class => class.room)
+  file = try planned(written, remedies + [:rooms])
+  expect file == in_place or seated(file) > seated(in_place)
+}
