@@ -1,5 +1,5 @@
 // Finds attendance caps.
-import ./day { Schedule }
+import ./day { Gym, Schedule }
 import ./plan { Plan, Request }
 import ./report
 import ./timetable { Class, People }
@@ -31,6 +31,17 @@ pub fn cut_until_passing(request: Request, take draft: Schedule) -> Plan {
     share = people * (peak - gym.limit_ppm) / (peak - gym.outdoor_ppm)
     draft.classes[worst].people -= max(share / 2, 1)
   }
+}
+
+// Estimates the places that caps would cost, in millionths, by cutting each class in proportion to
+// how far its air is over the limit. It's 0 just if the day passes.
+pub fn likely_loss(gym: Gym, schedule: Schedule) -> Int {
+  outcome = day.run(gym, schedule)
+  schedule.classes.sum(class => {
+    peak = report.peak_ppm(report.during(gym, outcome, class))
+    if peak <= gym.limit_ppm { return 0 }
+    (1_000_000 * class.people * (peak - gym.limit_ppm)).ceil_div(peak - gym.outdoor_ppm)
+  })
 }
 
 pub fn with_people(take schedule: Schedule, at: Size, people: People) -> Schedule {

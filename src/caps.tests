@@ -56,3 +56,8 @@ test "of several turnouts that fail, the largest is named" {
   expect failing == [2, 3, 4, 5, 6, 7, 8, 9]
   expect failing_turnout(try Plan.of(request, request.booked), 0) == 9
 }
+
+test "no loss is likely just if the day passes" (seed: u64) {
+  (gym, booked) = loading.load(drawn_gyms.draw(seed))
+  expect (likely_loss(gym, booked) == 0) == day.passes(gym, booked)
+}

@@ -218,3 +218,18 @@ test "suggest changes studios before it turns people away" with scenarios {
     expect run_command(command) == CommandResult { stdout: studio_file("{name}.txt") }
   })
 }
+
+test "a swap is saved with the booked rooms still listed, and reruns as promised" with scenarios {
+  with_gym(studio_file("swap.json"), () => {
+    advice = studio_file("swap.txt")
+    expect run_command("suggest gym.json --only rooms --out plan.json")
+      == CommandResult { stdout: advice }
+    expect run_command("simulate plan.json") == CommandResult {
+      stdout: advice.cut_text("with these changes:\n").1 else panic("it's rerun"),
+    }
+
+    saved = gym_file.parse(scenarios.read_file("plan.json") else panic("it's saved")).classes
+    expect saved[0].room == "Main" and saved[0].other_rooms == ["Main", "Small"]
+    expect saved[1].room == "Small" and saved[1].other_rooms == ["Main", "Small"]
+  })
+}

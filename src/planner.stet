@@ -29,15 +29,38 @@ pub fn suggest(request: Request, remedies: [Remedy]) -> Plan? {
   drafts.dedup()
 
   plans = drafts.filter_map(draft => complete(request, draft, remedies))
-  var best = try plans.min_by(plan => plan.places_lost())
-  settle(edit best, may_change_rooms: false)
+  var best: Plan? = plans.min_by(plan => plan.places_lost())
+  if edit best is some(plan) { settle(edit plan, may_change_rooms: false) }
 
-  // The plan without room changes is finished first, since they have to seat more than it does.
-  if remedies.has(:rooms) and rooms.seat_more(edit best) {
-    settle(edit best, may_change_rooms: true)
+  if not remedies.has(:rooms) { return best }
+  with_room_changes(request, best, drafts[drafts.size - 1], remedies)
+}
+
+// `in_place` is the finished plan without room changes. It stands unless they seat more.
+fn with_room_changes(
+  request: Request,
+  take in_place: Plan?,
+  draft: Schedule,
+  remedies: [Remedy],
+) -> Plan? {
+  from request, in_place
+
+  to_beat = in_place.map(plan => plan.places_lost())
+  if to_beat == 0 { return in_place }
+
+  arranged = rooms.arrange(request, draft)
+  if arranged != draft and complete(request, arranged, remedies) is some(found) {
+    var plan = found
+    while rooms.seat_more(edit plan) {}
+    if to_beat is none or (to_beat is some(lost) and plan.places_lost() < lost) {
+      settle(edit plan, may_change_rooms: true)
+      return plan
+    }
   }
 
-  best
+  var plan = try in_place
+  if rooms.seat_more(edit plan) { settle(edit plan, may_change_rooms: true) }
+  plan
 }
 
 // Hands out the places that there are, and takes back the changes that aren't needed for them.

@@ -47,6 +47,32 @@ fn versions(request: Request, schedule: Schedule, change: Change) -> List<Schedu
   [Schedule { classes, fan_starts: schedule.fan_starts }]
 }
 
+// Makes the changes that are likely to save the most places, with every class full, until none
+// helps. Unlike `seat_more`, this can cost one class a few places to save more in another.
+pub fn arrange(request: Request, take draft: Schedule) -> Schedule {
+  var least = caps.likely_loss(request.gym, draft)
+  while least > 0 {
+    all = changes(request, draft.classes)
+    losses = parallel.map(all, change => best_version(request, draft, change)?.0 else least)
+    helpful = List.filled_by(all.size, at => at).filter(at => losses[at] < least)
+    if helpful.is_empty() { break }
+
+    // Several classes may want one room, so the best changes go first, and each is tried afresh.
+    for at in helpful.sorted_by(at => losses[at]) {
+      (loss, version) = best_version(request, draft, all[at]) else continue
+      if loss < least { (draft, least) = (version, loss) }
+    }
+  }
+
+  draft
+}
+
+fn best_version(request: Request, draft: Schedule, change: Change) -> (Int, Schedule)? {
+  versions(request, draft, change)
+    .map(version => (caps.likely_loss(request.gym, version), version))
+    .min_by(((loss, _)) => loss)
+}
+
 // Makes the changes that let more people into capped classes, and returns true if there were any.
 pub fn seat_more(edit plan: Plan) -> Bool {
   if plan.places_lost() == 0 { return false }

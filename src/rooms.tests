@@ -1,9 +1,10 @@
 // These check plans against the ticket's words, on the gym file itself and with whole days.
 import ./drawn_gyms
-import ./gym_file { GymFile }
+import ./gym_file { GymFile, Time }
 import ./loading
 import ./planner { Remedy }
 import ./saving
+import ./timetable { Effort, People }
 
 fn planned(written: GymFile, remedies: [Remedy]) -> GymFile? {
   (gym, booked) = loading.load(written)
@@ -103,4 +104,46 @@ test "rooms only change if that's allowed, and seats more or makes the only plan
   expect in_place.classes.map(class => class.room) == written.classes.map(class => class.room)
   file = try planned(written, remedies + [:rooms])
   expect file == in_place or seated(file) > seated(in_place)
+}
+
+// Two sealed rooms, where each hard person adds 270 ppm to the small one and 90 to the large one.
+// A moderate person adds two thirds of that, and there's room for 1,080.
+fn two_studios(classes: List<gym_file.Class>) -> GymFile {
+  GymFile {
+    opens: Time { minute: 600 },
+    closes: Time { minute: 720 },
+    limit_ppm: 1500,
+    rooms: [
+      gym_file.Room { name: "Small", volume_m3: 200, sensor_lag_seconds: none },
+      gym_file.Room { name: "Large", volume_m3: 600, sensor_lag_seconds: none },
+    ],
+    classes,
+  }
+}
+
+fn class_in(room: gym_file.Name, people: People, effort: Effort) -> gym_file.Class {
+  gym_file.Class {
+    name: "Class",
+    room,
+    start: Time { minute: 630 },
+    minutes: 30,
+    people,
+    effort,
+    other_rooms: ["Small", "Large"],
+  }
+}
+
+fn outline(file: GymFile?) -> Text {
+  classes = (file else panic("there's a plan")).classes
+  classes.map(class => "{class.people} at {class.start} in {class.room}").join(", ")
+}
+
+test "a swap is made if it costs one class less than it gains the other, and not for a tie" {
+  (people, expected) = each(
+    (13, "12 at 10:30 in Large, 6 at 10:30 in Small"),
+    (14, "4 at 10:30 in Small, 14 at 10:30 in Large"),
+  )
+
+  written = two_studios([class_in("Small", 12, :hard), class_in("Large", people, :moderate)])
+  expect outline(planned(written, [:rooms, :caps])) == expected
 }
