@@ -20,7 +20,7 @@ pub fn spread(request: Request, take draft: Schedule) -> Schedule {
       for distance in grid..=2 * request.max_move by grid {
         for minutes in [distance, -distance] {
           if least == 0 { return draft }
-          moved = pushed(request, classes, at, minutes) else continue
+          moved = pushed(request, classes, at, minutes, minutes.sign()) else continue
           if not request.allows(moved) { continue }
           trial = Schedule { classes: moved, fan_starts: copy draft.fan_starts }
           excess = day.excess(request.gym, trial)
@@ -33,15 +33,41 @@ pub fn spread(request: Request, take draft: Schedule) -> Schedule {
   }
 }
 
+// Returns a timetable for each time at which a class could start, nearest first, with the classes
+// around it pushed out of its way. Not all of them are allowed.
+pub fn placements(request: Request, classes: [Class], at: Size) -> List<List<Class>> {
+  var found = List<List<Class>>()
+  reach = request.max_move / grid
+  starts =
+    List.filled_by(2 * reach + 1, step => request.booked.classes[at].start + (step - reach) * grid)
+  for start in starts.sorted_by(start => (start - classes[at].start).abs()) {
+    var placed = copy classes
+    placed[at].start = Minute.of(start) else continue
+    if made_way(request, placed, at) is some(cleared) { found.push(cleared) }
+  }
+
+  found
+}
+
+// Pushes the classes on both sides of this one out of its way. One with the same start goes later.
+pub fn made_way(request: Request, classes: [Class], at: Size) -> List<Class>? {
+  pushed(request, try pushed(request, classes, at, 0, direction: 1), at, 0, direction: -1)
+}
+
 // Moves a class, along with each one that it would crowd, in its room or with its instructor, and
 // those that they would crowd in turn. Their order stays the same. Returns none if one would leave
 // the day.
-fn pushed(request: Request, classes: [Class], at: Size, minutes: Int) -> List<Class>? {
+fn pushed(
+  request: Request,
+  classes: [Class],
+  at: Size,
+  minutes: Int,
+  direction: Int,
+) -> List<Class>? {
   var moved = copy classes
-  direction = minutes.sign()
   ahead = List
     .filled_by(classes.size, other => other)
-    .filter(other => (classes[other].start - classes[at].start).sign() == direction)
+    .filter(other => other != at and (classes[other].start - classes[at].start) * direction >= 0)
     .sorted_by(other => classes[other].start * direction)
 
   moved[at].start = try Minute.of(classes[at].start + minutes)

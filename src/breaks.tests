@@ -19,7 +19,7 @@ fn starts_after(
   var booked = sketch.schedule()
   for class in taught { booked.classes[class].instructor = "ana" }
   request = Request { gym: day.Gym { ..sketch.gym(), changeover }, booked, max_move: 0 }
-  moved = try pushed(request, request.booked.classes, at, minutes)
+  moved = try pushed(request, request.booked.classes, at, minutes, minutes.sign())
   moved.map(class => Int(class.start))
 }
 

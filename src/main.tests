@@ -213,7 +213,11 @@ test "suggest leaves time to change over" with scenarios {
 }
 
 test "suggest changes studios before it turns people away" with scenarios {
-  (name, command) = ("fixed", "suggest gym.json --only rooms --only caps")
+  (name, command) = each(
+    ("fixed", "suggest gym.json --only rooms --only caps"),
+    ("move_to_fit", "suggest gym.json"),
+  )
+
   with_gym(studio_file("{name}.json"), () => {
     expect run_command(command) == CommandResult { stdout: studio_file("{name}.txt") }
   })

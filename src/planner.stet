@@ -29,8 +29,10 @@ pub fn suggest(request: Request, remedies: [Remedy]) -> Plan? {
   drafts.dedup()
 
   plans = drafts.filter_map(draft => complete(request, draft, remedies))
-  var best: Plan? = plans.min_by(plan => plan.places_lost())
-  if edit best is some(plan) { settle(edit plan, may_change_rooms: false) }
+  var best: Plan? = copy plans.min_by(plan => plan.places_lost())
+  if edit best is some(plan) {
+    settle(edit plan, remedies.filter(remedy => remedy is not :rooms))
+  }
 
   if not remedies.has(:rooms) { return best }
   with_room_changes(request, best, drafts[drafts.size - 1], remedies)
@@ -48,27 +50,29 @@ fn with_room_changes(
   to_beat = in_place.map(plan => plan.places_lost())
   if to_beat == 0 { return in_place }
 
-  arranged = rooms.arrange(request, draft)
+  var arranged = rooms.arrange(request, draft, remedies)
+  if arranged != draft and remedies.has(:breaks) { arranged = breaks.spread(request, arranged) }
   if arranged != draft and complete(request, arranged, remedies) is some(found) {
     var plan = found
-    while rooms.seat_more(edit plan) {}
+    while rooms.seat_more(edit plan, remedies) {}
     if to_beat is none or (to_beat is some(lost) and plan.places_lost() < lost) {
-      settle(edit plan, may_change_rooms: true)
+      settle(edit plan, remedies)
       return plan
     }
   }
 
   var plan = try in_place
-  if rooms.seat_more(edit plan) { settle(edit plan, may_change_rooms: true) }
+  if rooms.seat_more(edit plan, remedies) { settle(edit plan, remedies) }
   plan
 }
 
 // Hands out the places that there are, and takes back the changes that aren't needed for them.
-fn settle(edit plan: Plan, may_change_rooms: Bool) {
+fn settle(edit plan: Plan, remedies: [Remedy]) {
   // With sensors, any change can make room for another, so go on until there's none.
   while caps.restore_places(edit plan)
     or trades.make_all(edit plan)
-    or (may_change_rooms and (rooms.seat_more(edit plan) or rooms.undo_changes(edit plan)))
+    or (remedies.has(:rooms)
+      and (rooms.seat_more(edit plan, remedies) or rooms.undo_changes(edit plan, remedies)))
     or breaks.undo_moves(edit plan)
     or fan_starts.trim(edit plan) {}
 }

@@ -1,8 +1,10 @@
 // Finds room changes, for one class or for two that swap.
 import parallel
+import ./breaks
 import ./caps
 import ./day { Rerun, Schedule }
 import ./plan { Plan, Request }
+import ./planner { Remedy }
 import ./timetable { Class }
 import ./trades
 
@@ -40,26 +42,55 @@ fn changed(take classes: List<Class>, change: Change) -> List<Class> {
   classes
 }
 
-// Returns the ways to make a change that could be offered, whatever their air is like.
-fn versions(request: Request, schedule: Schedule, change: Change) -> List<Schedule> {
+// Returns the ways to make a change that could be offered, whatever their air is like. The plainest
+// come first.
+fn versions(
+  request: Request,
+  schedule: Schedule,
+  change: Change,
+  remedies: [Remedy],
+) -> List<Schedule> {
   classes = changed(schedule.classes, change)
-  if not request.allows(classes) { return [] }
-  [Schedule { classes, fan_starts: schedule.fan_starts }]
+  timetables: List<List<Class>> = if request.allows(classes) {
+    [classes]
+  } else if remedies.has(:breaks) {
+    fitted(request, classes, change).filter(timetable => request.allows(timetable))
+  } else {
+    []
+  }
+
+  timetables.map(timetable => Schedule { classes: timetable, fan_starts: schedule.fan_starts })
+}
+
+// Returns moves that may make a change fit. Of two classes that swap, either one takes a new time.
+fn fitted(request: Request, classes: [Class], change: Change) -> List<List<Class>> {
+  match change {
+    :move(at, _) => breaks.placements(request, classes, at)
+    :swap(a, b) => {
+      // If neither was in the other's way, they can change rooms one at a time.
+      if classes[a].gap_to(classes[b]) >= request.gym.changeover { return [] }
+      [(a, b), (b, a)].flat_map(((mover, other)) => {
+        breaks.placements(request, classes, mover)
+          .filter_map(placed => breaks.made_way(request, placed, other))
+      })
+    }
+  }
 }
 
 // Makes the changes that are likely to save the most places, with every class full, until none
 // helps. Unlike `seat_more`, this can cost one class a few places to save more in another.
-pub fn arrange(request: Request, take draft: Schedule) -> Schedule {
+pub fn arrange(request: Request, take draft: Schedule, remedies: [Remedy]) -> Schedule {
   var least = caps.likely_loss(request.gym, draft)
   while least > 0 {
     all = changes(request, draft.classes)
-    losses = parallel.map(all, change => best_version(request, draft, change)?.0 else least)
+    losses =
+      parallel.map(all, change => best_version(request, draft, change, remedies)?.0 else least)
     helpful = List.filled_by(all.size, at => at).filter(at => losses[at] < least)
     if helpful.is_empty() { break }
 
     // Several classes may want one room, so the best changes go first, and each is tried afresh.
     for at in helpful.sorted_by(at => losses[at]) {
-      (loss, version) = best_version(request, draft, all[at]) else continue
+      (loss, version) = best_version(request, draft, all[at], remedies) else continue
       if loss < least { (draft, least) = (version, loss) }
     }
   }
@@ -67,24 +98,29 @@ pub fn arrange(request: Request, take draft: Schedule) -> Schedule {
   draft
 }
 
-fn best_version(request: Request, draft: Schedule, change: Change) -> (Int, Schedule)? {
-  versions(request, draft, change)
+fn best_version(
+  request: Request,
+  draft: Schedule,
+  change: Change,
+  remedies: [Remedy],
+) -> (Int, Schedule)? {
+  versions(request, draft, change, remedies)
     .map(version => (caps.likely_loss(request.gym, version), version))
     .min_by(((loss, _)) => loss)
 }
 
 // Makes the changes that let more people into capped classes, and returns true if there were any.
-pub fn seat_more(edit plan: Plan) -> Bool {
+pub fn seat_more(edit plan: Plan, remedies: [Remedy]) -> Bool {
   if plan.places_lost() == 0 { return false }
   all = changes(plan.request, plan.schedule.classes)
-  helps = parallel.map(all, change => fuller_version(plan, change) is not none)
+  helps = parallel.map(all, change => fuller_version(plan, change, remedies) is not none)
 
   var has_changed = false
   for at, change in all {
     if not helps[at] { continue }
 
     // An earlier change may have taken the room.
-    fuller = fuller_version(plan, change) else continue
+    fuller = fuller_version(plan, change, remedies) else continue
     if not plan.adopt(fuller) { panic("a room change that's found passes") }
     has_changed = true
     while caps.restore_places(edit plan) {}
@@ -93,8 +129,8 @@ pub fn seat_more(edit plan: Plan) -> Bool {
   has_changed
 }
 
-fn fuller_version(plan: Plan, change: Change) -> Schedule? {
-  for version in versions(plan.request, plan.schedule, change) {
+fn fuller_version(plan: Plan, change: Change, remedies: [Remedy]) -> Schedule? {
+  for version in versions(plan.request, plan.schedule, change, remedies) {
     if with_one_more(plan.request, version) is some(fuller) { return fuller }
   }
 
@@ -120,11 +156,11 @@ fn with_one_more(request: Request, schedule: Schedule) -> Schedule? {
 
 // Brings classes back to their booked rooms where the plan can bear it, and returns true if any
 // came back.
-pub fn undo_changes(edit plan: Plan) -> Bool {
+pub fn undo_changes(edit plan: Plan, remedies: [Remedy]) -> Bool {
   var has_changed = false
   for change in changes(plan.request, plan.schedule.classes) {
     if not leads_back(plan, change) { continue }
-    for version in versions(plan.request, plan.schedule, change) {
+    for version in versions(plan.request, plan.schedule, change, remedies) {
       if plan.adopt(copy version) {
         has_changed = true
 

@@ -2,7 +2,6 @@
 import ./drawn_gyms
 import ./gym_file { GymFile, Time }
 import ./loading
-import ./planner { Remedy }
 import ./saving
 import ./timetable { Effort, People }
 
@@ -146,4 +145,56 @@ test "a swap is made if it costs one class less than it gains the other, and not
 
   written = two_studios([class_in("Small", 12, :hard), class_in("Large", people, :moderate)])
   expect outline(planned(written, [:rooms, :caps])) == expected
+}
+
+test "a class that can't move into a gap pushes the one in its new room aside" {
+  // The hard class ends at closing, and an instructor keeps it from starting sooner.
+  last = Time { minute: 690 }
+  hard = gym_file.Class { ..class_in("Small", 10, :hard), start: last, instructor: "Ana" }
+  before = gym_file.Class {
+    ..class_in("Small", 0, :light),
+    start: Time { minute: 660 },
+    fixed: true,
+    instructor: "Ana",
+  }
+
+  gentle = gym_file.Class {
+    ..class_in("Large", 2, :light),
+    start: Time { minute: 665 },
+    other_rooms: none,
+  }
+
+  written = GymFile { ..two_studios([hard, before, gentle]), changeover_minutes: 5 }
+  expect planned(written, [:rooms]) is none
+  expect outline(planned(written, [:rooms, :breaks]))
+    == "10 at 11:30 in Large, 0 at 11:00 in Small, 2 at 10:55 in Large"
+}
+
+test "a class that starts with the newcomer is pushed too" {
+  opening = Time { minute: 600 }
+  hard = gym_file.Class { ..class_in("Small", 20, :hard), start: opening, minutes: 15 }
+  gentle = gym_file.Class { ..class_in("Large", 2, :light), start: opening, other_rooms: none }
+  expect outline(planned(two_studios([hard, gentle]), [:rooms, :breaks]))
+    == "20 at 10:00 in Large, 2 at 10:15 in Large"
+}
+
+test "a swap is tried with the move that makes it fit" {
+  // These are too long to share a room.
+  hard = gym_file.Class { ..class_in("Small", 6, :hard), minutes: 60 }
+  gentle = gym_file.Class {
+    ..class_in("Large", 6, :light),
+    start: Time { minute: 635 },
+    minutes: 60,
+  }
+
+  after = gym_file.Class {
+    ..class_in("Small", 0, :light),
+    start: Time { minute: 690 },
+    fixed: true,
+  }
+
+  written = two_studios([hard, gentle, after])
+  expect planned(written, [:rooms]) is none
+  expect outline(planned(written, [:rooms, :breaks]))
+    == "6 at 10:30 in Large, 6 at 10:30 in Small, 0 at 11:30 in Small"
 }
