@@ -1,6 +1,7 @@
 // Finds fan starts. It first runs each fan that helps for the whole day, and once there's a plan,
 // trims those runs down to what the plan needs. The manager's own starts come first in each fan's
 // list, and are left alone.
+import ./airflow
 import ./clock { Minute }
 import ./day { Gym, Schedule }
 import ./fans { Run }
@@ -22,8 +23,7 @@ pub fn run_all_day(gym: Gym, booked: Schedule) -> Schedule {
     for at, fan in gym.building.fans {
       for stage in 1..=fan.stages.size {
         var trial = copy best
-        trial.fan_starts[at] =
-          booked.fan_starts[at] + [Run { from: gym.hours.opens, until: gym.hours.closes, stage }]
+        trial.fan_starts[at] = all_day_in(gym, booked.fan_starts[at], stage)
         excess = day.excess(gym, trial)
         if excess < least { (best, least) = (trial, excess) }
       }
@@ -31,6 +31,34 @@ pub fn run_all_day(gym: Gym, booked: Schedule) -> Schedule {
 
     if least == before { return best }
   }
+}
+
+fn all_day_in(gym: Gym, own: [Run], stage: Size) -> List<Run> {
+  own + [Run { from: gym.hours.opens, until: gym.hours.closes, stage }]
+}
+
+// Returns ways to give these rooms more air: each of their fans in each stage by itself, and then
+// all of them in their top stages. None runs a fan less than `starts` does.
+pub fn boosts(request: Request, starts: [List<Run>], rooms: [Size]) -> List<List<List<Run>>> {
+  Request { gym, booked, .. } = request
+  var found = List<List<List<Run>>>(), together = copy starts
+  for at, fan in gym.building.fans {
+    if not fan.stages.any(stage => rooms.any(room => airflow.outflow(stage.flows, room) > 0)) {
+      continue
+    }
+
+    own = booked.fan_starts[at]
+    lowest = starts[at][own.size..].map(run => run.stage).max() else 1
+    for stage in lowest..=fan.stages.size {
+      var alone = copy starts
+      alone[at] = all_day_in(gym, own, stage)
+      together[at] = copy alone[at]
+      found.push(alone)
+    }
+  }
+
+  found.push_unique(together)
+  found.filter(boost => boost != starts)
 }
 
 // Returns true if any added run could be dropped, split, slowed or shortened.

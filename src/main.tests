@@ -216,6 +216,7 @@ test "suggest changes studios before it turns people away" with scenarios {
   (name, command) = each(
     ("fixed", "suggest gym.json --only rooms --only caps"),
     ("move_to_fit", "suggest gym.json"),
+    ("fan_start", "suggest gym.json"),
   )
 
   with_gym(studio_file("{name}.json"), () => {

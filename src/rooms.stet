@@ -3,6 +3,8 @@ import parallel
 import ./breaks
 import ./caps
 import ./day { Rerun, Schedule }
+import ./fan_starts
+import ./fans { Run }
 import ./plan { Plan, Request }
 import ./planner { Remedy }
 import ./timetable { Class }
@@ -59,7 +61,22 @@ fn versions(
     []
   }
 
-  timetables.map(timetable => Schedule { classes: timetable, fan_starts: schedule.fan_starts })
+  var starts: List<List<List<Run>>> = [schedule.fan_starts]
+  if remedies.has(:fans) {
+    starts.append(fan_starts.boosts(request, schedule.fan_starts, new_rooms(classes, change)))
+  }
+
+  timetables.flat_map(timetable => starts.map(runs => Schedule {
+    classes: timetable,
+    fan_starts: runs,
+  }))
+}
+
+fn new_rooms(classes: [Class], change: Change) -> List<Size> {
+  match change {
+    :move(_, room) => [room]
+    :swap(a, b) => [classes[a].room, classes[b].room]
+  }
 }
 
 // Returns moves that may make a change fit. Of two classes that swap, either one takes a new time.

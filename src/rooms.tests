@@ -105,7 +105,7 @@ test "rooms only change if that's allowed, and seats more or makes the only plan
   expect file == in_place or seated(file) > seated(in_place)
 }
 
-// Two sealed rooms, where each hard person adds 270 ppm to the small one and 90 to the large one.
+// Two sealed rooms, where each hard person adds 270 ppm to the small one and 90 to the main one.
 // A moderate person adds two thirds of that, and there's room for 1,080.
 fn two_studios(classes: List<gym_file.Class>) -> GymFile {
   GymFile {
@@ -114,7 +114,7 @@ fn two_studios(classes: List<gym_file.Class>) -> GymFile {
     limit_ppm: 1500,
     rooms: [
       gym_file.Room { name: "Small", volume_m3: 200, sensor_lag_seconds: none },
-      gym_file.Room { name: "Large", volume_m3: 600, sensor_lag_seconds: none },
+      gym_file.Room { name: "Main", volume_m3: 600, sensor_lag_seconds: none },
     ],
     classes,
   }
@@ -128,7 +128,7 @@ fn class_in(room: gym_file.Name, people: People, effort: Effort) -> gym_file.Cla
     minutes: 30,
     people,
     effort,
-    other_rooms: ["Small", "Large"],
+    other_rooms: ["Small", "Main"],
   }
 }
 
@@ -139,11 +139,11 @@ fn outline(file: GymFile?) -> Text {
 
 test "a swap is made if it costs one class less than it gains the other, and not for a tie" {
   (people, expected) = each(
-    (13, "12 at 10:30 in Large, 6 at 10:30 in Small"),
-    (14, "4 at 10:30 in Small, 14 at 10:30 in Large"),
+    (13, "12 at 10:30 in Main, 6 at 10:30 in Small"),
+    (14, "4 at 10:30 in Small, 14 at 10:30 in Main"),
   )
 
-  written = two_studios([class_in("Small", 12, :hard), class_in("Large", people, :moderate)])
+  written = two_studios([class_in("Small", 12, :hard), class_in("Main", people, :moderate)])
   expect outline(planned(written, [:rooms, :caps])) == expected
 }
 
@@ -159,7 +159,7 @@ test "a class that can't move into a gap pushes the one in its new room aside" {
   }
 
   gentle = gym_file.Class {
-    ..class_in("Large", 2, :light),
+    ..class_in("Main", 2, :light),
     start: Time { minute: 665 },
     other_rooms: none,
   }
@@ -167,22 +167,22 @@ test "a class that can't move into a gap pushes the one in its new room aside" {
   written = GymFile { ..two_studios([hard, before, gentle]), changeover_minutes: 5 }
   expect planned(written, [:rooms]) is none
   expect outline(planned(written, [:rooms, :breaks]))
-    == "10 at 11:30 in Large, 0 at 11:00 in Small, 2 at 10:55 in Large"
+    == "10 at 11:30 in Main, 0 at 11:00 in Small, 2 at 10:55 in Main"
 }
 
 test "a class that starts with the newcomer is pushed too" {
   opening = Time { minute: 600 }
   hard = gym_file.Class { ..class_in("Small", 20, :hard), start: opening, minutes: 15 }
-  gentle = gym_file.Class { ..class_in("Large", 2, :light), start: opening, other_rooms: none }
+  gentle = gym_file.Class { ..class_in("Main", 2, :light), start: opening, other_rooms: none }
   expect outline(planned(two_studios([hard, gentle]), [:rooms, :breaks]))
-    == "20 at 10:00 in Large, 2 at 10:15 in Large"
+    == "20 at 10:00 in Main, 2 at 10:15 in Main"
 }
 
 test "a swap is tried with the move that makes it fit" {
   // These are too long to share a room.
   hard = gym_file.Class { ..class_in("Small", 6, :hard), minutes: 60 }
   gentle = gym_file.Class {
-    ..class_in("Large", 6, :light),
+    ..class_in("Main", 6, :light),
     start: Time { minute: 635 },
     minutes: 60,
   }
@@ -196,5 +196,26 @@ test "a swap is tried with the move that makes it fit" {
   written = two_studios([hard, gentle, after])
   expect planned(written, [:rooms]) is none
   expect outline(planned(written, [:rooms, :breaks]))
-    == "6 at 10:30 in Large, 6 at 10:30 in Small, 0 at 11:30 in Small"
+    == "6 at 10:30 in Main, 6 at 10:30 in Small, 0 at 11:30 in Small"
+}
+
+fn fan_in_main(name: gym_file.Name) -> gym_file.Fan {
+  ducts: List<gym_file.Duct> = [
+    gym_file.Duct { from: "outside", to: "Main", m3_per_hour: 1000 },
+    gym_file.Duct { from: "Main", to: "outside", m3_per_hour: 1000 },
+  ]
+
+  gym_file.Fan { name, stages: [gym_file.Stage { watts: 100, on_ppm: none, off_ppm: none, ducts }] }
+}
+
+test "a room that's only better with both of its fans gets them, if they're allowed" {
+  // The sealed room holds 12. The other holds 10 with one fan, and 20 with both.
+  var written = two_studios([class_in("Small", 18, :hard)])
+  written.rooms[0].volume_m3 = 600
+  written.rooms[1].volume_m3 = 50
+  written.fans = [fan_in_main("North"), fan_in_main("South")]
+  expect outline(planned(written, [:rooms, :caps])) == "12 at 10:30 in Small"
+  file = try planned(written, [:rooms, :fans])
+  expect outline(file) == "18 at 10:30 in Main"
+  expect file.fans.all(fan => fan.starts.size == 1 and fan.starts[0].from.minute >= 630)
 }
