@@ -1,11 +1,13 @@
 // Searches for a plan that passes, and that changes little. Running a fan bothers members the
 // least, and a cap the most.
+import parallel
 import ./breaks
 import ./caps
 import ./day { Schedule }
 import ./fan_starts
 import ./plan { Plan, Request }
 import ./rooms
+import ./timetable { Class }
 import ./trades
 
 pub type Remedy = fans | breaks | rooms | caps
@@ -19,15 +21,7 @@ pub fn suggest(request: Request, remedies: [Remedy]) -> Plan? {
   claim if result is some(plan) { caps.has_no_spare_place(plan) }
   claim if result is some(plan) { trades.has_no_trade_left(plan) }
 
-  // Each draft goes further than the last, and is only chosen if that saves places.
-  var drafts: List<Schedule> = [request.booked]
-  if remedies.has(:fans) {
-    drafts.push(fan_starts.run_all_day(request.gym, request.booked))
-  }
-
-  if remedies.has(:breaks) { drafts.push(breaks.spread(request, drafts[drafts.size - 1])) }
-  drafts.dedup()
-
+  drafts = drafts_for(request, request.booked.classes, remedies)
   plans = drafts.filter_map(draft => complete(request, draft, remedies))
   var best: Plan? = copy plans.min_by(plan => plan.places_lost())
   if edit best is some(plan) {
@@ -35,34 +29,65 @@ pub fn suggest(request: Request, remedies: [Remedy]) -> Plan? {
   }
 
   if not remedies.has(:rooms) { return best }
-  with_room_changes(request, best, drafts[drafts.size - 1], remedies)
+  with_room_changes(request, best, drafts, remedies)
+}
+
+// Each draft goes further than the last, and is only chosen if that saves places.
+fn drafts_for(request: Request, classes: [Class], remedies: [Remedy]) -> List<Schedule> {
+  claim result.size > 0
+
+  var drafts: List<Schedule> = [Schedule { ..request.booked, classes: copy classes }]
+  if remedies.has(:fans) { drafts.push(fan_starts.run_all_day(request.gym, drafts[0])) }
+  if remedies.has(:breaks) { drafts.push(breaks.spread(request, drafts[drafts.size - 1])) }
+  drafts.dedup()
+  drafts
 }
 
 // `in_place` is the finished plan without room changes. It stands unless they seat more.
 fn with_room_changes(
   request: Request,
   take in_place: Plan?,
-  draft: Schedule,
+  drafts: [Schedule],
   remedies: [Remedy],
 ) -> Plan? {
   from request, in_place
 
-  to_beat = in_place.map(plan => plan.places_lost())
+  to_beat = in_place.map(plan => plan.places_lost()) else Int.max_value()
   if to_beat == 0 { return in_place }
 
-  var arranged = rooms.arrange(request, draft, remedies)
-  if arranged != draft and remedies.has(:breaks) { arranged = breaks.spread(request, arranged) }
-  if arranged != draft and complete(request, arranged, remedies) is some(found) {
+  // The breaks that suit the booked rooms can get in the way of a swap, so the draft before the
+  // last is tried too. It loses a tie.
+  tries =
+    parallel.map(drafts.last_items(2).reversed(), draft => rearranged(request, draft, remedies))
+  plans = tries.filter_map(plan => plan)
+  if plans.min_by(plan => plan.places_lost()) is some(found) and found.places_lost() < to_beat {
     var plan = found
-    while rooms.seat_more(edit plan, remedies) {}
-    if to_beat is none or (to_beat is some(lost) and plan.places_lost() < lost) {
-      settle(edit plan, remedies)
-      return plan
-    }
+    settle(edit plan, remedies)
+    return plan
   }
 
   var plan = try in_place
   if rooms.seat_more(edit plan, remedies) { settle(edit plan, remedies) }
+  plan
+}
+
+// Returns none if no room change looks helpful, or if they aren't enough without caps.
+fn rearranged(request: Request, draft: Schedule, remedies: [Remedy]) -> Plan? {
+  from request
+
+  arranged = rooms.arrange(request, draft, remedies)
+  if arranged == draft { return none }
+
+  // The new rooms may call for other fans and breaks.
+  retuned = try drafts_for(request, arranged.classes, remedies).last()
+  chosen = if caps.likely_loss(request.gym, retuned) < caps.likely_loss(request.gym, arranged) {
+    retuned
+  } else {
+    arranged
+  }
+
+  var plan = try complete(request, chosen, remedies)
+  while rooms.seat_more(edit plan, remedies) {}
   plan
 }
 

@@ -53,12 +53,12 @@ fn versions(
   remedies: [Remedy],
 ) -> List<Schedule> {
   classes = changed(schedule.classes, change)
-  timetables: List<List<Class>> = if request.allows(classes) {
-    [classes]
-  } else if remedies.has(:breaks) {
-    fitted(request, classes, change).filter(timetable => request.allows(timetable))
-  } else {
-    []
+  var timetables: List<List<Class>> = if request.allows(classes) { [classes] } else { [] }
+
+  // A break is better than a room change, so the way back is tried with one even if it fits.
+  if remedies.has(:breaks)
+      and (timetables.is_empty() or leads_back(request, schedule.classes, change)) {
+    timetables.append(fitted(request, classes, change).filter(moved => request.allows(moved)))
   }
 
   var starts: List<List<List<Run>>> = [schedule.fan_starts]
@@ -176,7 +176,7 @@ fn with_one_more(request: Request, schedule: Schedule) -> Schedule? {
 pub fn undo_changes(edit plan: Plan, remedies: [Remedy]) -> Bool {
   var has_changed = false
   for change in changes(plan.request, plan.schedule.classes) {
-    if not leads_back(plan, change) { continue }
+    if not leads_back(plan.request, plan.schedule.classes, change) { continue }
     for version in versions(plan.request, plan.schedule, change, remedies) {
       if plan.adopt(copy version) {
         has_changed = true
@@ -191,9 +191,8 @@ pub fn undo_changes(edit plan: Plan, remedies: [Remedy]) -> Bool {
   has_changed
 }
 
-fn leads_back(plan: Plan, change: Change) -> Bool {
-  classes = plan.schedule.classes
-  booked = plan.request.booked.classes
+fn leads_back(request: Request, classes: [Class], change: Change) -> Bool {
+  booked = request.booked.classes
   match change {
     :move(at, room) => classes[at].room != room and room == booked[at].room
     :swap(a, b) => classes[a].room != classes[b].room

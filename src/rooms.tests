@@ -5,9 +5,9 @@ import ./loading
 import ./saving
 import ./timetable { Effort, People }
 
-fn planned(written: GymFile, remedies: [Remedy]) -> GymFile? {
+fn planned(written: GymFile, remedies: [Remedy], max_move: plan.MaxMove = 15) -> GymFile? {
   (gym, booked) = loading.load(written)
-  request = Request { gym, booked, max_move: 15 }
+  request = Request { gym, booked, max_move }
   saving.revised(written, try planner.suggest(request, remedies))
 }
 
@@ -218,4 +218,29 @@ test "a room that's only better with both of its fans gets them, if they're allo
   file = try planned(written, [:rooms, :fans])
   expect outline(file) == "18 at 10:30 in Main"
   expect file.fans.all(fan => fan.starts.size == 1 and fan.starts[0].from.minute >= 630)
+}
+
+test "a swap isn't missed because of breaks that suited the booked rooms" {
+  written = gym_file.parse(breaks_in_the_way)
+  var by_hand = copy written
+  by_hand.classes[0].room = "B"
+  by_hand.classes[3].room = "A"
+  expect seated(try planned(written, Remedy.all, max_move: 30))
+    >= seated(try planned(by_hand, [:breaks, :caps], max_move: 30))
+}
+
+const breaks_in_the_way: Str = embed "../test/studios/breaks_in_the_way.json"
+
+test "a class goes back to its room if a break will do there" {
+  first = gym_file.Class { ..class_in("Small", 8, :hard), start: Time { minute: 600 }, fixed: true }
+  var written = two_studios([first, class_in("Small", 8, :hard)])
+  written.doors = [gym_file.Door { between: ("Small", "outside"), m3_per_hour: 700 }]
+  (gym, booked) = loading.load(written)
+  request = Request { gym, booked, max_move: 30 }
+  var schedule = request.booked
+  schedule.classes[1].room = 1
+  var plan = try Plan.of(request, schedule)
+  expect not undo_changes(edit plan, [:rooms])
+  expect undo_changes(edit plan, [:rooms, :breaks])
+  expect plan.schedule.classes[1].room == 0 and plan.schedule.classes[1].start > 630
 }
