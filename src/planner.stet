@@ -67,7 +67,9 @@ fn with_room_changes(
   }
 
   var plan = try in_place
-  if rooms.seat_more(edit plan, remedies) { settle(edit plan, remedies) }
+  if not rooms.seat_more(edit plan, remedies) { return plan }
+  while rooms.seat_more(edit plan, remedies) {}
+  settle(edit plan, remedies)
   plan
 }
 
@@ -91,13 +93,14 @@ fn rearranged(request: Request, draft: Schedule, remedies: [Remedy]) -> Plan? {
   plan
 }
 
-// Hands out the places that there are, and takes back the changes that aren't needed for them.
+// Hands out the places that there are, and takes back the changes that aren't needed for them. Room
+// changes have already been tried with moves and fan starts, which is too slow to repeat here.
 fn settle(edit plan: Plan, remedies: [Remedy]) {
   // With sensors, any change can make room for another, so go on until there's none.
   while caps.restore_places(edit plan)
     or trades.make_all(edit plan)
     or (remedies.has(:rooms)
-      and (rooms.seat_more(edit plan, remedies) or rooms.undo_changes(edit plan, remedies)))
+      and (rooms.seat_more(edit plan, [:rooms]) or rooms.undo_changes(edit plan, remedies)))
     or breaks.undo_moves(edit plan)
     or fan_starts.trim(edit plan) {}
 }

@@ -244,3 +244,10 @@ test "a class goes back to its room if a break will do there" {
   expect undo_changes(edit plan, [:rooms, :breaks])
   expect plan.schedule.classes[1].room == 0 and plan.schedule.classes[1].start > 630
 }
+
+test "classes that aren't on together swap too, when neither could share the other's room" {
+  early = gym_file.Class { ..class_in("Small", 12, :hard), start: Time { minute: 600 } }
+  late = gym_file.Class { ..class_in("Main", 12, :light), start: Time { minute: 660 } }
+  expect outline(planned(two_studios([early, late]), [:rooms]))
+    == "12 at 10:00 in Main, 12 at 11:00 in Small"
+}
