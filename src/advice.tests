@@ -128,6 +128,14 @@ fn followed(written: GymFile, advice: Str) -> GymFile {
     at = named_class(written, subject)
     edit class = file.classes[at]
     match (subject.words().first() else "", change.words().list()) {
+      ("Move", _) if change.starts_with("\"") => {
+        [_, room, "."] = change.split('"').list() else panic("a room is named")
+        if not (class.other_rooms else []).has(class.room) {
+          class.other_rooms = (class.other_rooms else []) + [copy class.room]
+        }
+
+        class.room = gym_file.Name(room)
+      }
       ("Move", [to, distance, "minutes", direction]) => {
         sign = if direction == "later." { 1 } else { -1 }
         expect time(to).minute == class.start.minute + sign * number(distance)
@@ -135,8 +143,15 @@ fn followed(written: GymFile, advice: Str) -> GymFile {
       }
       ("Limit", [cap, "down", "from", booked, ..]) => {
         expect class.people == number(booked)
-        expect subject.ends_with("(now at {class.start})")
-          == (class.start != written.classes[at].start)
+        was = written.classes[at]
+        ending = match (class.start == was.start, class.room == was.room) {
+          (true, true) => ""
+          (false, true) => " (now at {class.start})"
+          (true, false) => " (now in \"{class.room}\")"
+          (false, false) => " (now at {class.start} in \"{class.room}\")"
+        }
+
+        expect subject.ends_with("at {was.start} in \"{was.room}\"{ending}")
         expect line.contains("can't run") == (number(cap) == 0)
         class.people = number(cap)
       }
@@ -157,7 +172,7 @@ test "following the printed advice for any gym file gives the saved file, which 
   without: Remedy?,
 ) {
   set_time_limit(120s)
-  written = drawn_gyms.draw(seed)
+  written = if each(false, true) { drawn_gyms.draw_flexible(seed) } else { drawn_gyms.draw(seed) }
   (gym, booked) = loading.load(written)
   request = plan.Request { gym, booked, max_move: 15 }
   remedies = Remedy.all.filter(remedy => remedy is :caps or without != remedy)

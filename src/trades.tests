@@ -45,6 +45,14 @@ test "no plan for any gym file leaves a trade that passes" (seed: u64, remedies:
   expect passing_trades(request, found.schedule).is_empty()
 }
 
+test "nor does one with room changes" (seed: u64, remedies: List<Remedy>) {
+  set_time_limit(120s)
+  (gym, booked) = loading.load(drawn_gyms.draw_flexible(seed))
+  request = Request { gym, booked, max_move: 15 }
+  found = try planner.suggest(request, remedies + [:rooms, :caps])
+  expect passing_trades(request, found.schedule).is_empty()
+}
+
 test "trading from any caps leaves no trade, nobody below half and no fewer seated" (
   sketch: Sketch,
   absent: [samples.Turnout],

@@ -34,6 +34,16 @@ def large_club(room_count=8, classes_per_room=8):
     }
 
 
+def flexible_club():
+    """The same club, where a class may use the studio on either side, and instructors go round."""
+    gym = large_club() | {"changeover_minutes": 10}
+    for at, booked in enumerate(gym["classes"]):
+        room, slot = divmod(at, 8)
+        booked["other_rooms"] = [f"Studio {(room + step) % 8}" for step in [1, -1]]
+        booked["instructor"] = f"Coach {(room + slot) % 8}"
+    return gym
+
+
 def extremes():
     """The most people, all day, in the smallest sealed room and in the largest and windiest."""
     return {
@@ -68,7 +78,7 @@ def run(arguments, exit_code):
     print(f"{time.monotonic() - began:5.1f} s  {arguments}")
 
 
-for gym in [large_club(), extremes(), downwind()]:
+for gym in [large_club(), flexible_club(), extremes(), downwind()]:
     with open("gym.json", "w") as file:
         json.dump(gym, file)
     run("simulate gym.json", 1)
@@ -81,6 +91,9 @@ for gym in [large_club(), extremes(), downwind()]:
             for booked, planned in zip(gym["classes"], json.load(file)["classes"], strict=True):
                 assert isinstance(planned["people"], int) and planned["people"] <= booked["people"]
                 assert not booked.get("fixed") or planned["start"] == booked["start"].zfill(5)
+                others = [] if booked.get("fixed") else booked.get("other_rooms", [])
+                assert planned["room"] in [booked["room"], *others]
+                assert planned.get("instructor") == booked.get("instructor")
 
 # The halls have air for 1,000 hard people, and two of them make room for three moderate ones.
 with open("plan.json") as file:
