@@ -1,6 +1,6 @@
 // Finds attendance caps.
 import ./day { Gym, Schedule }
-import ./plan { Plan, Request }
+import ./plan { Plan, Request, may_be_offered }
 import ./report
 import ./timetable { Class, People }
 
@@ -123,7 +123,7 @@ fn raise_cap(edit plan: Plan, at: Size, reach: Int) -> Bool {
     }
 
     fuller = with_people(plan.schedule, at, more)
-    prove plan.request.allows(fuller.classes)
+    prove may_be_offered(plan.request, fuller.classes)
     if plan.adopt(fuller) { return true }
   }
 

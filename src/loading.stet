@@ -59,7 +59,8 @@ pub fn load(file: GymFile) -> (Gym, Schedule) {
 
 fn load_building(file: GymFile) -> Building {
   claim if succeeds {
-    meaning.are_rooms(file.rooms, result.rooms)
+    meaning.has_clear_names(file.rooms)
+      and meaning.are_rooms(file.rooms, result.rooms)
       and meaning.are_flows(
         file.rooms,
         file.ducts + meaning.both_ways(file.doors),

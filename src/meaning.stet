@@ -15,6 +15,7 @@ pub spec fn describes(file: GymFile, gym: Gym) -> Bool {
     and gym.outdoor_ppm == file.outdoor_ppm
     and gym.limit_ppm == file.limit_ppm
     and gym.changeover == (file.changeover_minutes else 0)
+    and has_clear_names(file.rooms)
     and are_rooms(file.rooms, gym.building.rooms)
     and are_flows(file.rooms, file.ducts + both_ways(file.doors), gym.building.constant_flows)
     and are_fans(file.rooms, file.fans, gym.building.fans)

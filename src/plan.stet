@@ -76,8 +76,24 @@ spec fn is_same_class(a: Class, b: Class) -> Bool {
     and a.usable_rooms == b.usable_rooms
 }
 
+// All that a plan's timetable has to keep to.
+pub spec fn may_be_offered(request: Request, classes: [Class]) -> Bool {
+  keeps_changeovers(request, classes)
+    and timetable.is_runnable(classes, request.gym.hours)
+    and every at, booked in request.booked.classes {
+      is_same_class(booked, classes[at])
+        and classes[at].people <= booked.people
+        and (classes[at].start - booked.start).abs() <= request.max_move
+        and (classes[at].room == booked.room or booked.usable_rooms.get(classes[at].room) == true)
+        and (not booked.is_fixed
+          or (classes[at].start == booked.start and classes[at].room == booked.room))
+    }
+}
+
 // Returns true if the timetable is one that the manager could be offered, whatever its air is like.
 pub fn Request.allows(self, classes: [Class]) -> Bool {
+  claim result == may_be_offered(self, classes)
+
   if classes.size != @booked.classes.size { return false }
   for at, booked in @booked.classes {
     class = classes[at]
@@ -155,6 +171,9 @@ pub fn Plan.adopt(edit self, take proposal: Schedule) -> Bool {
 }
 
 pub fn Plan.places_lost(self) -> Int {
+  claim (result == 0)
+    == every at, class in @schedule.classes { class.people == @request.booked.classes[at].people }
+
   @request.booked.classes.sum(class => Int(class.people))
     - @schedule.classes.sum(class => Int(class.people))
 }

@@ -20,6 +20,7 @@ pub fn suggest(request: Request, remedies: [Remedy]) -> Plan? {
   claim if result is some(plan) { plan.request == request }
   claim if result is some(plan) { caps.has_no_spare_place(plan) }
   claim if result is some(plan) { trades.has_no_trade_left(plan) }
+  claim if result is some(plan) and remedies.has(:rooms) { rooms.has_no_better_room(plan) }
 
   drafts = drafts_for(request, request.booked.classes, remedies)
   plans = drafts.filter_map(draft => complete(request, draft, remedies))
@@ -51,6 +52,13 @@ fn with_room_changes(
   remedies: [Remedy],
 ) -> Plan? {
   from request, in_place
+  proved require remedies.has(:rooms)
+  proved require if in_place is some(plan) { plan.request == request and is_settled(plan) }
+
+  claim if old in_place is not none { result is not none }
+  claim if result is some(plan) {
+    plan.request == request and is_settled(plan) and rooms.has_no_better_room(plan)
+  }
 
   to_beat = in_place.map(plan => plan.places_lost()) else Int.max_value()
   if to_beat == 0 { return in_place }
@@ -77,6 +85,8 @@ fn with_room_changes(
 fn rearranged(request: Request, draft: Schedule, remedies: [Remedy]) -> Plan? {
   from request
 
+  claim if result is some(plan) { plan.request == request }
+
   arranged = rooms.arrange(request, draft, remedies)
   if arranged == draft { return none }
 
@@ -93,9 +103,18 @@ fn rearranged(request: Request, draft: Schedule, remedies: [Remedy]) -> Plan? {
   plan
 }
 
+spec fn is_settled(plan: Plan) -> Bool {
+  caps.has_no_spare_place(plan) and trades.has_no_trade_left(plan)
+}
+
 // Hands out the places that there are, and takes back the changes that aren't needed for them. Room
 // changes have already been tried with moves and fan starts, which is too slow to repeat here.
 fn settle(edit plan: Plan, remedies: [Remedy]) {
+  claim plan.request == (old plan).request and is_settled(plan)
+  claim if remedies.has(:rooms) {
+    rooms.has_no_better_room(plan) and rooms.has_no_way_back(plan)
+  }
+
   // With sensors, any change can make room for another, so go on until there's none.
   while caps.restore_places(edit plan)
     or trades.make_all(edit plan)

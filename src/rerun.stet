@@ -65,7 +65,7 @@ pub fn Rerun.set_people(edit self, at: Size, people: timetable.People) {
   }
 }
 
-spec fn is_resized(was: Schedule, now: Schedule, at: Int, people: Int) -> Bool {
+pub spec fn is_resized(was: Schedule, now: Schedule, at: Int, people: Int) -> Bool {
   0 <= at < was.classes.size
     and now.fan_starts == was.fan_starts
     and now.classes.size == was.classes.size
