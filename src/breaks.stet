@@ -1,7 +1,7 @@
 // Finds breaks between classes, by moving the ones that aren't fixed.
 import ./clock { Minute }
 import ./day { Schedule }
-import ./plan { Plan, Request }
+import ./plan { Plan, Request, has_same_people, has_same_rooms, keeps_seats_and_rooms }
 import ./timetable { Class }
 import ./trades
 
@@ -10,6 +10,8 @@ const grid = 5
 
 // Gives each class in turn the move that helps the air most, until no move helps.
 pub fn spread(request: Request, take draft: Schedule) -> Schedule {
+  claim has_same_rooms(old draft.classes, result.classes)
+
   var least = day.excess(request.gym, draft)
   loop {
     before = least
@@ -36,6 +38,8 @@ pub fn spread(request: Request, take draft: Schedule) -> Schedule {
 // Returns a timetable for each time at which a class could start, nearest first, with the classes
 // around it pushed out of its way. Not all of them are allowed.
 pub fn placements(request: Request, classes: [Class], at: Size) -> List<List<Class>> {
+  claim every placed in result { has_same_people(classes, placed) }
+
   var found = List<List<Class>>()
   reach = request.max_move / grid
   starts =
@@ -64,6 +68,10 @@ fn pushed(
   minutes: Int,
   direction: Int,
 ) -> List<Class>? {
+  claim if result is some(moved) {
+    has_same_rooms(classes, moved) and has_same_people(classes, moved)
+  }
+
   var moved = copy classes
   ahead = List
     .filled_by(classes.size, other => other)
@@ -96,6 +104,7 @@ pub fn undo_moves(edit plan: Plan) -> Bool {
 
   claim trades.has_no_trade_left(plan)
   claim plan.request == (old plan).request
+  claim keeps_seats_and_rooms((old plan).schedule, plan.schedule)
   claim result or plan.schedule == (old plan).schedule
 
   var has_changed = false

@@ -1,6 +1,6 @@
 // Finds attendance caps.
 import ./day { Gym, Schedule }
-import ./plan { Plan, Request, may_be_offered }
+import ./plan { Plan, Request, has_same_rooms, keeps_seats_and_rooms, may_be_offered }
 import ./report
 import ./timetable { Class, People }
 
@@ -8,6 +8,7 @@ import ./timetable { Class, People }
 // than it has to, so follow it with `restore_places`.
 pub fn cut_until_passing(request: Request, take draft: Schedule) -> Plan {
   claim result.request == request
+  claim has_same_rooms(old draft.classes, result.schedule.classes)
 
   gym = request.gym
   loop {
@@ -73,6 +74,7 @@ spec fn is_full(plan: Plan, at: Int) -> Bool {
 // Offers the capped classes more places, and returns true if any could take them.
 pub fn restore_places(edit plan: Plan) -> Bool {
   claim plan.request == (old plan).request
+  claim keeps_seats_and_rooms((old plan).schedule, plan.schedule)
   claim if not result {
     plan.schedule == (old plan).schedule and has_no_spare_place(plan)
   }
@@ -95,6 +97,7 @@ spec fn is_full_within(plan: Plan, at: Int, reach: Int) -> Bool {
 // Raises each cap to the next number within reach that passes, and returns true if any had one.
 fn raise_caps(edit plan: Plan, reach: Int) -> Bool {
   claim plan.request == (old plan).request
+  claim keeps_seats_and_rooms((old plan).schedule, plan.schedule)
   claim if not result {
     identical(plan, old plan)
       and every at in 0..plan.schedule.classes.size { is_full_within(plan, at, reach) }
@@ -110,6 +113,7 @@ fn raise_caps(edit plan: Plan, reach: Int) -> Bool {
 
 fn raise_cap(edit plan: Plan, at: Size, reach: Int) -> Bool {
   claim plan.request == (old plan).request
+  claim keeps_seats_and_rooms((old plan).schedule, plan.schedule)
   claim if not result {
     identical(plan, old plan) and is_full_within(plan, at, reach)
   }

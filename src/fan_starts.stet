@@ -5,7 +5,7 @@ import ./airflow
 import ./clock { Minute }
 import ./day { Gym, Schedule }
 import ./fans { Run }
-import ./plan { Plan, Request }
+import ./plan { Plan, Request, keeps_seats_and_rooms }
 import ./trades
 
 // A fan isn't stopped for less than this, so that a plan doesn't keep switching it on and off.
@@ -17,6 +17,8 @@ const stretches = [240, 120, 60, 30, 15, 5]
 
 // The top stage isn't always the best, since it may push stale air next door.
 pub fn run_all_day(gym: Gym, booked: Schedule) -> Schedule {
+  claim result.classes == booked.classes
+
   var best = booked, least = day.excess(gym, booked)
   loop {
     before = least
@@ -67,6 +69,7 @@ pub fn trim(edit plan: Plan) -> Bool {
 
   claim trades.has_no_trade_left(plan)
   claim plan.request == (old plan).request
+  claim keeps_seats_and_rooms((old plan).schedule, plan.schedule)
   claim result or plan.schedule == (old plan).schedule
 
   var has_changed = false
@@ -112,6 +115,10 @@ fn lesser_versions(run: Run, minutes: Int) -> List<List<Run>> {
 fn adopt_first(edit plan: Plan, fan: Size, at: Size, versions: [List<Run>]) -> Bool {
   // Places matter more than fan time.
   proved require trades.has_no_trade_left(plan)
+
+  claim plan.request == (old plan).request
+  claim plan.schedule.classes == (old plan).schedule.classes
+  claim result or identical(plan, old plan)
 
   for version in versions {
     runs = plan.schedule.fan_starts[fan]

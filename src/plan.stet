@@ -170,7 +170,23 @@ pub fn Plan.adopt(edit self, take proposal: Schedule) -> Bool {
   true
 }
 
+pub spec fn seated(schedule: Schedule) -> Int { schedule.classes.sum(class => Int(class.people)) }
+
+pub spec fn has_same_rooms(was: [Class], now: [Class]) -> Bool {
+  now.size == was.size and every at, class in now { class.room == was[at].room }
+}
+
+pub spec fn has_same_people(was: [Class], now: [Class]) -> Bool {
+  now.size == was.size and every at, class in now { class.people == was[at].people }
+}
+
+// What holds of every improvement but a room change.
+pub spec fn keeps_seats_and_rooms(was: Schedule, now: Schedule) -> Bool {
+  seated(now) >= seated(was) and has_same_rooms(was.classes, now.classes)
+}
+
 pub fn Plan.places_lost(self) -> Int {
+  claim result == seated(@request.booked) - seated(@schedule)
   claim (result == 0)
     == every at, class in @schedule.classes { class.people == @request.booked.classes[at].people }
 

@@ -5,7 +5,7 @@ import ./breaks
 import ./caps
 import ./day { Schedule }
 import ./fan_starts
-import ./plan { Plan, Request }
+import ./plan { Plan, Request, has_same_rooms, seated }
 import ./rooms
 import ./timetable { Class }
 import ./trades
@@ -20,7 +20,11 @@ pub fn suggest(request: Request, remedies: [Remedy]) -> Plan? {
   claim if result is some(plan) { plan.request == request }
   claim if result is some(plan) { caps.has_no_spare_place(plan) }
   claim if result is some(plan) { trades.has_no_trade_left(plan) }
-  claim if result is some(plan) and remedies.has(:rooms) { rooms.has_no_better_room(plan) }
+  claim if result is some(plan) and remedies.has(:rooms) {
+    rooms.has_no_better_room(plan) and rooms.has_no_way_back(plan)
+  }
+
+  claim if result is some(plan) and not remedies.has(:rooms) { is_in_booked_rooms(plan) }
 
   drafts = drafts_for(request, request.booked.classes, remedies)
   plans = drafts.filter_map(draft => complete(request, draft, remedies))
@@ -35,7 +39,7 @@ pub fn suggest(request: Request, remedies: [Remedy]) -> Plan? {
 
 // Each draft goes further than the last, and is only chosen if that saves places.
 fn drafts_for(request: Request, classes: [Class], remedies: [Remedy]) -> List<Schedule> {
-  claim result.size > 0
+  claim result.size > 0 and every draft in result { has_same_rooms(classes, draft.classes) }
 
   var drafts: List<Schedule> = [Schedule { ..request.booked, classes: copy classes }]
   if remedies.has(:fans) { drafts.push(fan_starts.run_all_day(request.gym, drafts[0])) }
@@ -53,11 +57,20 @@ fn with_room_changes(
 ) -> Plan? {
   from request, in_place
   proved require remedies.has(:rooms)
-  proved require if in_place is some(plan) { plan.request == request and is_settled(plan) }
+  proved require if in_place is some(plan) {
+    plan.request == request and is_settled(plan) and is_in_booked_rooms(plan)
+  }
 
-  claim if old in_place is not none { result is not none }
+  claim if old in_place is some(before) {
+    result is some(plan)
+      and (plan.schedule == before.schedule or seated(plan.schedule) > seated(before.schedule))
+  }
+
   claim if result is some(plan) {
-    plan.request == request and is_settled(plan) and rooms.has_no_better_room(plan)
+    plan.request == request
+      and is_settled(plan)
+      and rooms.has_no_better_room(plan)
+      and rooms.has_no_way_back(plan)
   }
 
   to_beat = in_place.map(plan => plan.places_lost()) else Int.max_value()
@@ -103,6 +116,10 @@ fn rearranged(request: Request, draft: Schedule, remedies: [Remedy]) -> Plan? {
   plan
 }
 
+spec fn is_in_booked_rooms(plan: Plan) -> Bool {
+  has_same_rooms(plan.request.booked.classes, plan.schedule.classes)
+}
+
 spec fn is_settled(plan: Plan) -> Bool {
   caps.has_no_spare_place(plan) and trades.has_no_trade_left(plan)
 }
@@ -111,6 +128,8 @@ spec fn is_settled(plan: Plan) -> Bool {
 // changes have already been tried with moves and fan starts, which is too slow to repeat here.
 fn settle(edit plan: Plan, remedies: [Remedy]) {
   claim plan.request == (old plan).request and is_settled(plan)
+  claim seated(plan.schedule) >= seated((old plan).schedule)
+  claim remedies.has(:rooms) or has_same_rooms((old plan).schedule.classes, plan.schedule.classes)
   claim if remedies.has(:rooms) {
     rooms.has_no_better_room(plan) and rooms.has_no_way_back(plan)
   }
@@ -129,6 +148,7 @@ fn complete(request: Request, draft: Schedule, remedies: [Remedy]) -> Plan? {
 
   claim if remedies.has(:caps) { result is not none }
   claim if result is some(plan) { plan.request == request }
+  claim if result is some(plan) { has_same_rooms(draft.classes, plan.schedule.classes) }
 
   if not remedies.has(:caps) { return Plan.of(request, draft) }
   var plan = caps.cut_until_passing(request, draft)

@@ -6,7 +6,7 @@ import ./day { Rerun, Schedule }
 import ./equations
 import ./fan_starts
 import ./fans { Run }
-import ./plan { Plan, Request, may_be_offered }
+import ./plan { Plan, Request, has_same_people, may_be_offered, seated }
 import ./planner { Remedy }
 import ./timetable { Class }
 import ./trades
@@ -183,6 +183,7 @@ fn versions(
   change: Change,
   remedies: [Remedy],
 ) -> List<Schedule> {
+  claim every version in result { has_same_people(schedule.classes, version.classes) }
   claim every trial: Schedule {
     if is_offered_after(request, schedule, change, trial) { result.has(trial) }
   }
@@ -216,6 +217,8 @@ fn new_rooms(classes: [Class], change: Change) -> List<Size> {
 
 // Returns moves that may make a change fit. Of two classes that swap, either one takes a new time.
 fn fitted(request: Request, classes: [Class], change: Change) -> List<List<Class>> {
+  claim every moved in result { has_same_people(classes, moved) }
+
   match change {
     :move(at, _) => breaks.placements(request, classes, at)
     :swap(a, b) => {
@@ -264,6 +267,7 @@ fn best_version(
 // Makes the changes that let more people into capped classes, and returns true if there were any.
 pub fn seat_more(edit plan: Plan, remedies: [Remedy]) -> Bool {
   claim plan.request == (old plan).request
+  claim if result { seated(plan.schedule) > seated((old plan).schedule) }
   claim if not result { identical(plan, old plan) and has_no_better_room(plan) }
 
   if plan.places_lost() == 0 { return false }
@@ -273,6 +277,7 @@ pub fn seat_more(edit plan: Plan, remedies: [Remedy]) -> Bool {
   var has_changed = false
   for at, change in all {
     invariant plan.request == (old plan).request
+    invariant if has_changed { seated(plan.schedule) > seated((old plan).schedule) }
     invariant has_changed
       or (identical(plan, old plan) and every tried in all[..at] { is_no_better(plan, tried) })
 
@@ -289,6 +294,7 @@ pub fn seat_more(edit plan: Plan, remedies: [Remedy]) -> Bool {
 }
 
 fn fuller_version(plan: Plan, change: Change, remedies: [Remedy]) -> Schedule? {
+  claim if result is some(fuller) { seated(fuller) > seated(plan.schedule) }
   claim if result is none { is_no_better(plan, change) }
 
   for version in versions(plan.request, plan.schedule, change, remedies) {
@@ -300,6 +306,7 @@ fn fuller_version(plan: Plan, change: Change, remedies: [Remedy]) -> Schedule? {
 
 // Returns a day that passes with one more person in one of the capped classes.
 fn with_one_more(request: Request, schedule: Schedule) -> Schedule? {
+  claim if result is some(fuller) { seated(fuller) > seated(schedule) }
   claim if result is none { seats_no_more(request, schedule) }
 
   classes = schedule.classes
@@ -329,6 +336,7 @@ fn with_one_more(request: Request, schedule: Schedule) -> Schedule? {
 // came back.
 pub fn undo_changes(edit plan: Plan, remedies: [Remedy]) -> Bool {
   claim plan.request == (old plan).request
+  claim seated(plan.schedule) >= seated((old plan).schedule)
   claim if not result { identical(plan, old plan) and has_no_way_back(plan) }
 
   all = changes(plan.request, plan.schedule.classes)
@@ -353,6 +361,7 @@ pub fn undo_changes(edit plan: Plan, remedies: [Remedy]) -> Bool {
 
 fn go_back(edit plan: Plan, change: Change, remedies: [Remedy]) -> Bool {
   claim plan.request == (old plan).request
+  claim seated(plan.schedule) >= seated((old plan).schedule)
   claim if not result {
     identical(plan, old plan)
       and if is_change(plan.request, plan.schedule.classes, change) { is_no_way_back(plan, change) }

@@ -11,7 +11,7 @@ fn planned(written: GymFile, remedies: [Remedy], max_move: plan.MaxMove = 15) ->
   saving.revised(written, try planner.suggest(request, remedies))
 }
 
-fn seated(file: GymFile) -> Int { file.classes.sum(class => Int(class.people)) }
+fn places(file: GymFile) -> Int { file.classes.sum(class => Int(class.people)) }
 
 fn passes(file: GymFile) -> Bool {
   (gym, schedule) = loading.load(file)
@@ -102,7 +102,7 @@ test "rooms only change if that's allowed, and seats more or makes the only plan
   expect keeps_rules(written, in_place)
   expect in_place.classes.map(class => class.room) == written.classes.map(class => class.room)
   file = try planned(written, remedies + [:rooms])
-  expect file == in_place or seated(file) > seated(in_place)
+  expect file == in_place or places(file) > places(in_place)
 }
 
 // Two sealed rooms, where each hard person adds 270 ppm to the small one and 90 to the main one.
@@ -225,8 +225,8 @@ test "a swap isn't missed because of breaks that suited the booked rooms" {
   var by_hand = copy written
   by_hand.classes[0].room = "B"
   by_hand.classes[3].room = "A"
-  expect seated(try planned(written, Remedy.all, max_move: 30))
-    >= seated(try planned(by_hand, [:breaks, :caps], max_move: 30))
+  expect places(try planned(written, Remedy.all, max_move: 30))
+    >= places(try planned(by_hand, [:breaks, :caps], max_move: 30))
 }
 
 const breaks_in_the_way: Str = embed "../test/studios/breaks_in_the_way.json"

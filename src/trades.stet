@@ -4,7 +4,7 @@ import ./caps
 import ./day { Gym, Rerun, Schedule }
 import ./equations
 import ./overfull
-import ./plan { Plan }
+import ./plan { Plan, keeps_seats_and_rooms }
 import ./timetable { Class, People }
 
 // One class gives up `given` places, and another takes `taken`.
@@ -95,6 +95,7 @@ spec fn is_fair(was: Schedule, plan: Plan) -> Bool {
     and now.classes.sum(class => Int(class.people)) >= was.classes.sum(class => Int(class.people))
     and every at, class in now.classes {
       class.start == was.classes[at].start
+        and class.room == was.classes[at].room
         and (class.people >= was.classes[at].people
           or 2 * class.people >= plan.request.booked.classes[at].people)
     }
@@ -104,6 +105,7 @@ spec fn is_fair(was: Schedule, plan: Plan) -> Bool {
 // a trade.
 pub fn make_all(edit plan: Plan) -> Bool {
   claim plan.request == (old plan).request
+  claim keeps_seats_and_rooms((old plan).schedule, plan.schedule)
   claim result or plan.schedule == (old plan).schedule
   claim has_no_trade_left(plan)
 
