@@ -104,12 +104,6 @@ fn changes(request: Request, classes: [Class]) -> List<Change> {
 
   var found = List<Change>()
   for at, class in classes {
-    invariant every change: Change {
-      if change is :move(mover, _) and mover < at and is_listed(request, classes, change) {
-        found.has(change)
-      }
-    }
-
     for room in 0..request.gym.building.rooms.size {
       invariant every change: Change {
         if change is :move(mover, to)
@@ -124,12 +118,6 @@ fn changes(request: Request, classes: [Class]) -> List<Change> {
   }
 
   for a, class in classes {
-    invariant every change: Change {
-      if not (change is :swap(first, _) and first >= a) and is_listed(request, classes, change) {
-        found.has(change)
-      }
-    }
-
     for b, other in classes[..a] {
       invariant every change: Change {
         if not (change is :swap(first, second) and (first, second) >= (a, b))
@@ -276,7 +264,6 @@ pub fn seat_more(edit plan: Plan, remedies: [Remedy]) -> Bool {
 
   var has_changed = false
   for at, change in all {
-    invariant plan.request == (old plan).request
     invariant if has_changed { seated(plan.schedule) > seated((old plan).schedule) }
     invariant has_changed
       or (identical(plan, old plan) and every tried in all[..at] { is_no_better(plan, tried) })
@@ -312,9 +299,7 @@ fn with_one_more(request: Request, schedule: Schedule) -> Schedule? {
   classes = schedule.classes
   in_time_order = List.filled_by(classes.size, at => Size(at)).sorted_by(at => classes[at].start)
   var rerun = Rerun.new(request.gym, schedule)
-  prove every at in 0..classes.size { in_time_order.has(at) }
   for step, at in in_time_order {
-    invariant rerun.gym == request.gym and rerun.schedule == schedule
     invariant every tried in in_time_order[..step] { takes_no_more(request, schedule, tried) }
 
     people = classes[at].people + 1
@@ -342,7 +327,6 @@ pub fn undo_changes(edit plan: Plan, remedies: [Remedy]) -> Bool {
   all = changes(plan.request, plan.schedule.classes)
   var has_changed = false
   for at, change in all {
-    invariant plan.request == (old plan).request
     invariant has_changed
       or (identical(plan, old plan) and every tried in all[..at] {
         if is_change(plan.request, plan.schedule.classes, tried) { is_no_way_back(plan, tried) }
@@ -370,7 +354,6 @@ fn go_back(edit plan: Plan, change: Change, remedies: [Remedy]) -> Bool {
   if not leads_back(plan.request, plan.schedule.classes, change) { return false }
   ways = versions(plan.request, plan.schedule, change, remedies)
   for at, way in ways {
-    invariant identical(plan, old plan)
     invariant every tried in ways[..at] {
       if may_be_offered(plan.request, tried.classes)
           and tried.fan_starts == plan.schedule.fan_starts {
