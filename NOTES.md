@@ -42,6 +42,7 @@
 - An instructor's name can't be blank, and an accent is the same however it was typed. A name in
   `other_rooms` has to be spelled just as the room is, even on a fixed class.
 - Two classes may swap rooms whether or not they're on at the same time.
+- A class goes back to its booked room if a move or a fan start lets it, where those are allowed.
 - Advice names a class by its booked time and room, and adds whichever of them has changed.
 - `--out` adds the booked room to the end of `other_rooms` if the class has left it and it isn't
   there. It writes no `other_rooms`, `instructor` or `changeover_minutes` that the file didn't have.
