@@ -37,7 +37,7 @@
 - Unknown fields, overlapping classes in a room, and two rooms or fans with one name are refused.
 - Classes move in steps of 5 minutes, earlier or later, and so do the ones that they push along.
 - Two classes that had less than the changeover keep what they had, in whichever room or order they
-  end up. Two that only come to share a room in the plan get the whole changeover.
+  end up. Two that shared nothing in the file get the whole changeover once they share a room.
 - A class that's capped at 0 still holds its room and its instructor.
 - An instructor's name can't be blank, and an accent is the same however it was typed. A name in
   `other_rooms` has to be spelled just as the room is, even on a fixed class.
