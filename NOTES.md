@@ -1,11 +1,18 @@
 # Notes
 
+## Open question
+- Widening a start can put the day over the limit: the fan may blow stale air next door for longer,
+  or keep a sensor from tripping. The ticket on time clocks doesn't say what should give. For now,
+  rule 1 and the marks hold, and other starts are suggested if the widened ones would cost places
+  that those don't. Would you rather always have the widened starts, with lower caps?
+
 ## Rules that must always hold
 1. A cap is a whole number, and if I follow the whole plan, the whole day stays within my limit.
 2. A class that I marked as fixed never moves, in time or to another room.
 3. Airflows that don't balance are refused, whichever stages the fans are in, and I'm told the room.
 4. A plan is one that I can run: no room is double-booked, and no class is dropped, shortened,
-   enlarged, or pushed outside opening hours. My own fan starts stay.
+   enlarged, or pushed outside opening hours. My own timers and fan starts stay as I wrote them,
+   whether or not they're on a clock's mark.
 5. Carbon dioxide is never made up or lost: what's exhaled is in a room, or has gone outside.
 6. Under sensor control, a fan reacts to what the lagging sensor reads, and not to the air itself.
 7. Nobody is turned away from a class if the plan passes with just its cap raised or lifted.
@@ -18,6 +25,8 @@
 13. Where they're allowed, no plan leaves a room change or a swap that would let one more person into
     a capped class, and no class is out of its booked room if it could go back, alone or by a swap
     that brings both back.
+14. Every start that's suggested for a fan with `clock_step_minutes` begins and ends on one of its
+    marks.
 
 ## Other rules
 - The limit applies to the air itself, and not to what a sensor reads, in every room, at every moment
@@ -43,13 +52,20 @@
   `other_rooms` has to be spelled just as the room is, even on a fixed class.
 - Two classes may swap rooms whether or not they're on at the same time.
 - A class goes back to its booked room if a move or a fan start lets it, where those are allowed.
+  Once starts have been widened, it only goes back if it needs neither.
 - Advice names a class by its booked time and room, and adds whichever of them has changed.
 - `--out` adds the booked room to the end of `other_rooms` if the class has left it and it isn't
-  there. It writes no `other_rooms`, `instructor` or `changeover_minutes` that the file didn't have.
+  there. It writes no `other_rooms`, `instructor`, `changeover_minutes` or `clock_step_minutes` that
+  the file didn't have.
 - A suggested fan start only adds to the timer and the manager's own starts. It adds no pause of
-  under 30 minutes between any of these in opening hours, but a sensor may start the fan sooner.
+  under 30 minutes between any of these in opening hours, but a sensor may start the fan sooner,
+  and widening a start to its clock's marks may shorten a pause.
+- Rules 1, 7, 8, 12 and 13 are about the day with the widened starts, so widening can change caps and
+  rooms. It doesn't take back a move or a start that it has made needless.
+- A widened start is never joined to one of the manager's own, or to one in another stage.
 - Under sensor control, a start isn't trimmed during a capped class that the fan's sensors watch.
-  If a trade caps a class later, or a capped one changes rooms, what was already trimmed may stay so.
+  If a trade or a widened start caps a class later, or a capped one changes rooms, what was already
+  trimmed may stay so.
 - `--out` records the control that was used, and never replaces the gym's own file.
 - If no plan is found, `--out` saves nothing, so a file from an earlier run stays as it was.
 - A CSV row is the start of its minute, so the CSV can miss a peak within one, or at closing.
