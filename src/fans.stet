@@ -7,6 +7,9 @@ pub type Ppm = Int where 0 <= it <= 1_000_000
 pub type Watts = Int where 0 <= it <= 1_000_000
 pub type LagSeconds = Int where 0 <= it <= 3600
 
+// The minutes between the marks of a fan's time clock, which are counted from midnight.
+pub type ClockStep = Int where it is 5 | 10 | 15 | 20 | 30 | 60, "must be 5, 10, 15, 20, 30 or 60"
+
 pub type Control = timers | sensors
 
 // A stage switches on when the reading reaches `on_ppm`, and stays on until it falls to `off_ppm`.
@@ -26,7 +29,13 @@ pub spec fn is_valid_run(run: Run, stage_count: Int) -> Bool {
 // A fan follows the highest reading in `rooms`. It has thresholds for each of its stages.
 pub data Controller { rooms: List<Size>, thresholds: List<Thresholds> }
 
-pub data Fan { name: Text, stages: List<Stage>, timer: List<Run>, controller: Controller? }
+pub data Fan {
+  name: Text,
+  stages: List<Stage>,
+  timer: List<Run>,
+  controller: Controller?,
+  clock_step: ClockStep? = none,
+}
 
 pub fn Fan.flows(self, stage: Size) -> List<Flow> {
   if stage == 0 { [] } else { @stages[stage - 1].flows }

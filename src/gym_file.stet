@@ -5,7 +5,7 @@ import ./air { Volume }
 import ./airflow { Rate }
 import ./clock { Minute }
 import ./day { Schedule }
-import ./fans { Control, LagSeconds, Ppm, Watts }
+import ./fans { ClockStep, Control, LagSeconds, Ppm, Watts }
 import ./meaning
 import ./timetable { Changeover, Effort, Length, People }
 
@@ -41,6 +41,7 @@ pub data Duct { from: Name, to: Name, m3_per_hour: Rate }
 
 pub data Fan {
   name: Name,
+  clock_step_minutes: ClockStep? = none,
   sensors: List<Name> = [],
   timer: List<Run> = [],
   starts: List<Run> = [],
@@ -72,6 +73,9 @@ fn Class.move_to(edit self, room: Name) {
 }
 
 pub GymFile is Json { is_saved = true }
+
+// A null isn't one of a clock's steps.
+pub Fan is Json { null_is_none = false }
 
 // Why a file was refused, in words for the manager.
 pub data Refusal { message: Text }

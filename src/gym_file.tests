@@ -45,6 +45,27 @@ test "a class that changes rooms keeps the booked one among its others, once" {
   expect class.room == "Lobby" and class.other_rooms == ["Yoga", "Lobby", "Cycling"]
 }
 
-test "a file with no instructors, other rooms or changeover is saved with none" {
-  expect not parse(evening).to_text().contains(each("instructor", "other_rooms", "changeover"))
+test "a file with no instructors, other rooms, changeover or clocks is saved with none" {
+  field = each("instructor", "other_rooms", "changeover", "clock_step")
+  expect not parse(evening).to_text().contains(field)
+}
+
+fn step_refusal(value: Str) -> Text {
+  refusal(`"Yoga fan"`, "\"Yoga fan\", \"clock_step_minutes\": {value}")
+}
+
+test "a clock's step is one of six" {
+  step = each(-5..=121)
+  expect step_refusal("{step}")
+    == if [5, 10, 15, 20, 30, 60].has(step) {
+      "accepted"
+    } else {
+      `line 46: "fans[1].clock_step_minutes": must be 5, 10, 15, 20, 30 or 60`
+    }
+}
+
+test "a step that isn't a whole number is refused by name, though other fields may be null" {
+  value = each("7.5", `"15"`, "true", "null", "[15]", "99999999999999999999")
+  expect step_refusal(value).contains(`"fans[1].clock_step_minutes"`)
+  expect refusal(`"on_ppm": 900`, `"on_ppm": null`) == "accepted"
 }

@@ -203,6 +203,7 @@ fn load_fan(file: GymFile, fan: gym_file.Fan) -> Fan {
     stages,
     timer: load_runs(fan, fan.timer),
     controller: load_controller(file, fan),
+    clock_step: fan.clock_step_minutes,
   }
 }
 

@@ -238,3 +238,37 @@ test "a swap is saved with the booked rooms still listed, and reruns as promised
     expect saved[1].room == "Small" and saved[1].other_rooms == ["Main", "Small"]
   })
 }
+
+// These gyms have fans on time clocks.
+const clocks: [(Str, [u8])] = embed "../test/clocks/"
+
+fn clock_file(name: Str) -> Str {
+  file = clocks.first_where(file => file.0 == name) else panic("it's in test/clocks")
+  file.1.utf8() else panic("it's text")
+}
+
+const quarter_hour = `"clock_step_minutes": 15`
+
+test "every command refuses a step that no clock has" with scenarios {
+  command = each("simulate", "compare", "suggest")
+  with_gym(
+    clock_file("quarter_hour.json").replace(quarter_hour, `"clock_step_minutes": 25`),
+    () => {
+      stderr =
+        `freshair: line 10: "fans[0].clock_step_minutes": must be 5, 10, 15, 20, 30 or 60` + "\n"
+      expect run_command("{command} gym.json") == CommandResult { exit_code: 2, stderr }
+    },
+  )
+}
+
+test "simulate and compare run timers and starts as written, on a mark or not" with scenarios {
+  command = each("simulate", "compare")
+  runs = `"timer": [{"from": "18:07", "until": "18:22", "stage": 1}], `
+    + `"starts": [{"from": "18:26", "until": "18:53", "stage": 1}]`
+  with_gym(clock_file("quarter_hour.json").replace(quarter_hour, runs), () => {
+    clocked = clock_file("quarter_hour.json").replace(quarter_hour, "{quarter_hour}, {runs}")
+    scenarios.write_file("clocked.json", clocked)
+    result = run_command("{command} clocked.json")
+    expect result.exit_code == 0 and result == run_command("{command} gym.json")
+  })
+}

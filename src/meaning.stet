@@ -94,6 +94,7 @@ pub spec fn are_fans(rooms: [Room], written: [gym_file.Fan], loaded: [fans.Fan])
 
 pub spec fn is_fan(rooms: [Room], written: gym_file.Fan, fan: fans.Fan) -> Bool {
   fan.name == written.name
+    and fan.clock_step == written.clock_step_minutes
     and are_runs(written.timer, fan.timer)
     and is_controller(rooms, written.sensors, written.stages, fan.controller)
     and fan.stages.size == written.stages.size

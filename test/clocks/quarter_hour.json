@@ -1,0 +1,17 @@
+{
+  "opens": "17:00", "closes": "20:00", "limit_ppm": 1500,
+  "rooms": [
+    {"name": "Cycling", "volume_m3": 300}
+  ],
+  "doors": [
+    {"between": ["Cycling", "outside"], "m3_per_hour": 100}
+  ],
+  "fans": [
+    {"name": "Cycling fan", "clock_step_minutes": 15, "stages": [
+      {"watts": 200, "ducts": [{"from": "outside", "to": "Cycling", "m3_per_hour": 1500}, {"from": "Cycling", "to": "outside", "m3_per_hour": 1500}]}
+    ]}
+  ],
+  "classes": [
+    {"name": "Spin", "room": "Cycling", "start": "18:05", "minutes": 50, "people": 12, "effort": "hard"}
+  ]
+}
