@@ -4,8 +4,9 @@
 import ./airflow
 import ./clock { Minute }
 import ./day { Gym, Schedule }
-import ./fans { Run }
+import ./fans { Fan, Run }
 import ./plan { Plan, Request, keeps_seats_and_rooms }
+import ./time_clocks
 import ./trades
 
 // A fan isn't stopped for less than this, so that a plan doesn't keep switching it on and off.
@@ -25,7 +26,7 @@ pub fn run_all_day(gym: Gym, booked: Schedule) -> Schedule {
     for at, fan in gym.building.fans {
       for stage in 1..=fan.stages.size {
         var trial = copy best
-        trial.fan_starts[at] = all_day_in(gym, booked.fan_starts[at], stage)
+        trial.fan_starts[at] = all_day_in(gym, fan, booked.fan_starts[at], stage)
         excess = day.excess(gym, trial)
         if excess < least { (best, least) = (trial, excess) }
       }
@@ -35,8 +36,8 @@ pub fn run_all_day(gym: Gym, booked: Schedule) -> Schedule {
   }
 }
 
-fn all_day_in(gym: Gym, own: [Run], stage: Size) -> List<Run> {
-  own + [Run { from: gym.hours.opens, until: gym.hours.closes, stage }]
+fn all_day_in(gym: Gym, fan: Fan, own: [Run], stage: Size) -> List<Run> {
+  own + time_clocks.widened(fan, [Run { from: gym.hours.opens, until: gym.hours.closes, stage }])
 }
 
 // Returns ways to give these rooms more air: each of their fans in each stage by itself, and then
@@ -53,7 +54,7 @@ pub fn boosts(request: Request, starts: [List<Run>], rooms: [Size]) -> List<List
     lowest = starts[at][own.size..].map(run => run.stage).max() else 1
     for stage in lowest..=fan.stages.size {
       var alone = copy starts
-      alone[at] = all_day_in(gym, own, stage)
+      alone[at] = all_day_in(gym, fan, own, stage)
       together[at] = copy alone[at]
       found.push(alone)
     }
@@ -77,7 +78,8 @@ pub fn trim(edit plan: Plan) -> Bool {
     for fan in 0..plan.schedule.fan_starts.size {
       var at = plan.request.booked.fan_starts[fan].size
       while plan.schedule.fan_starts[fan].get(at) is some(run) {
-        if adopt_first(edit plan, fan, at, lesser_versions(run, minutes)) {
+        versions = lesser_versions(plan.request.gym.building.fans[fan], run, minutes)
+        if adopt_first(edit plan, fan, at, versions) {
           has_changed = true
 
           // Less fan can mean less stale air next door, and the next trim could use that up.
@@ -94,7 +96,7 @@ pub fn trim(edit plan: Plan) -> Bool {
 
 // Returns what could replace a run, mostly by leaving out a stretch of this many minutes. Each one
 // runs the fan for less time or in a lower stage, so trimming always comes to an end.
-fn lesser_versions(run: Run, minutes: Int) -> List<List<Run>> {
+fn lesser_versions(fan: Fan, run: Run, minutes: Int) -> List<List<Run>> {
   var versions: List<List<Run>> = [[]]
   if minutes < run.until - run.from {
     versions.push([Run { ..run, from: run.from + minutes }])
@@ -109,7 +111,8 @@ fn lesser_versions(run: Run, minutes: Int) -> List<List<Run>> {
     for stage in 1..run.stage { versions.push([Run { ..run, stage }]) }
   }
 
-  versions
+  // A clock gives back whatever is left out between two of its marks.
+  versions.map(version => time_clocks.widened(fan, version)).filter(version => version != [run])
 }
 
 fn adopt_first(edit plan: Plan, fan: Size, at: Size, versions: [List<Run>]) -> Bool {

@@ -65,3 +65,15 @@ test "a pause of 30 minutes isn't short, and a timer only counts while the fan f
   expect short_pauses(Gym { ..timed, control: :sensors }, 0, starts) == [(720, 749)]
   expect short_pauses(timed, 0, [Run { ..all_day, from: 720 }]).is_empty()
 }
+
+test "a fan on a clock is run all day, and then trimmed, from mark to mark" {
+  // The class adds 72 ppm a minute, so it needs the fan from 10:25 until it ends at 10:40.
+  sketch = Sketch { door: 0, fan: 900, bookings: [Booking { people: 8 }] }
+  (step, from, until) = each((5, 625, 640), (20, 620, 640), (60, 600, 660))
+  request = Request { gym: sketch.gym_with_clock(step), booked: sketch.schedule(), max_move: 0 }
+  draft = run_all_day(request.gym, request.booked)
+  expect draft.fan_starts == [[Run { from: 600, until: 750.round_up(step), stage: 1 }]]
+  var plan = try Plan.of(request, draft)
+  while trim(edit plan) {}
+  expect plan.schedule.fan_starts == [[Run { from, until, stage: 1 }]]
+}

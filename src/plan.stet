@@ -38,6 +38,8 @@ pub type Plan { pub readonly request: read Request, pub readonly schedule: Sched
   claim keeps_changeovers(@request, @schedule.classes)
   // The manager's own fan starts stay, and every start is one that its fan can make.
   claim keeps_starts(@request, @schedule.fan_starts)
+  // Every added start begins and ends on a mark of its fan's clock, if it has one.
+  claim keeps_to_marks(@request, @schedule.fan_starts)
 
 // Two classes with a room or an instructor in common have the changeover between them. If they had
 // one in common as booked, it's enough to be as far apart as they were.
@@ -65,6 +67,17 @@ pub spec fn keeps_starts(request: Request, fan_starts: [List<Run>]) -> Bool {
         fans.is_valid_run(run, request.gym.building.fans[at].stages.size)
       }
     }
+}
+
+pub spec fn keeps_to_marks(request: Request, fan_starts: [List<Run>]) -> Bool {
+  every at, runs in fan_starts {
+    if request.gym.building.fans.get(at)?.clock_step is some(step)
+        and request.booked.fan_starts.get(at) is some(own) {
+      every added in own.size..runs.size {
+        runs[added].from % step == 0 and runs[added].until % step == 0
+      }
+    }
+  }
 }
 
 spec fn is_same_class(a: Class, b: Class) -> Bool {
@@ -132,7 +145,7 @@ pub fn Request.least_gap(self, a: Size, b: Size) -> Int {
 }
 
 fn Request.allows_starts(self, fan_starts: [List<Run>]) -> Bool {
-  claim result == keeps_starts(self, fan_starts)
+  claim result == (keeps_starts(self, fan_starts) and keeps_to_marks(self, fan_starts))
 
   if fan_starts.size != @gym.building.fans.size or fan_starts.size != @booked.fan_starts.size {
     return false
@@ -143,6 +156,8 @@ fn Request.allows_starts(self, fan_starts: [List<Run>]) -> Bool {
     stage_count = @gym.building.fans[at].stages.size
     if runs.first_items(own.size) != own { return false }
     if not runs.all(run => run.from < run.until and 1 <= run.stage <= stage_count) { return false }
+    step = @gym.building.fans[at].clock_step else continue
+    if runs[own.size..].any(run => run.from % step != 0 or run.until % step != 0) { return false }
   }
 
   true
@@ -162,6 +177,7 @@ pub fn Plan.adopt(edit self, take proposal: Schedule) -> Bool {
   claim result
     == (@request.allows(old proposal.classes)
       and keeps_starts(@request, old proposal.fan_starts)
+      and keeps_to_marks(@request, old proposal.fan_starts)
       and day.passes(@request.gym, old proposal))
   claim @schedule == if result { old proposal } else { old @schedule }
 

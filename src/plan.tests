@@ -56,6 +56,15 @@ test "a plan may only add fan starts, and only ones that the fan can make" {
   expect not are_starts_adopted([[own, Run { ..added, until: 610 }]], own)
 }
 
+test "an added start has to be on its clock's marks, and the manager's own needn't be" {
+  own = Run { from: 601, until: 607, stage: 1 }
+  booked = Schedule { classes: [], fan_starts: [[own]] }
+  request = Request { gym: Sketch {}.gym_with_clock(20), booked, max_move: 0 }
+  (from, until) = (each(620, 630), each(660, 675))
+  schedule = Schedule { classes: [], fan_starts: [[own, Run { from, until, stage: 1 }]] }
+  expect (Plan.of(request, schedule) is not none) == (from == 620 and until == 660)
+}
+
 test "a day that's over the limit isn't a plan" {
   var request = two_classes()
   request.gym.limit_ppm -= 1

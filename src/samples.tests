@@ -2,7 +2,7 @@
 import ./airflow { Flow, Place, Rate }
 import ./building { Building, Room }
 import ./day { Gym, Schedule }
-import ./fans { Control, Controller, Fan, LagSeconds, Run, Stage, Thresholds }
+import ./fans { ClockStep, Control, Controller, Fan, LagSeconds, Run, Stage, Thresholds }
 import ./timetable { Class, Effort, Hours }
 
 pub type Volume = Int where 40 <= it <= 300
@@ -78,6 +78,16 @@ pub fn Sketch.gym(self) -> Gym {
   }
 
   Gym { building, hours, control: @control, outdoor_ppm: 400, limit_ppm: @limit }
+}
+
+pub fn Sketch.gym_with_clock(self, clock_step: ClockStep) -> Gym {
+  gym = @gym()
+  fan = Fan { ..@studio_fan(), clock_step }
+  building = Building.new(gym.building.rooms, gym.building.constant_flows, [fan]) catch _ {
+    panic("a sketch's flows balance")
+  }
+
+  Gym { ..gym, building }
 }
 
 // Leaves out the bookings that don't fit before closing.
