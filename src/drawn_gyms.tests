@@ -141,3 +141,15 @@ pub fn draw_flexible(seed: u64) -> GymFile {
 
   file
 }
+
+// The same gym as `draw_flexible` gives, with most of its fans on time clocks.
+pub fn draw_clocked(seed: u64) -> GymFile {
+  var file = draw_flexible(seed), rng = random.new(seed +% 1)
+  for edit clocked in file.fans {
+    if rng.below(4) > 0 {
+      clocked.clock_step_minutes = [5, 10, 15, 20, 30, 60][rng.below(6)]
+    }
+  }
+
+  file
+}

@@ -272,3 +272,76 @@ test "simulate and compare run timers and starts as written, on a mark or not" w
     expect result.exit_code == 0 and result == run_command("{command} gym.json")
   })
 }
+
+test "suggest widens starts to the marks of their fans' clocks" with scenarios {
+  name = each("quarter_hour", "one_of_two", "joined", "past_closing", "on_a_mark", "sensors")
+  with_gym(clock_file("{name}.json"), () => {
+    advice = clock_file("{name}.txt")
+    expect run_command("suggest gym.json --out plan.json") == CommandResult { stdout: advice }
+    expect run_command("simulate plan.json") == CommandResult {
+      stdout: advice.cut_text("with these changes:\n").1 else panic("it's rerun"),
+    }
+  })
+}
+
+test "a widened start is saved with the step, and isn't joined to the manager's own"
+    with scenarios {
+  own = `"starts": [{"from": "17:58", "until": "18:15", "stage": 1}]`
+  with_gym(clock_file("quarter_hour.json").replace(quarter_hour, "{quarter_hour}, {own}"), () => {
+    expect run_command("suggest gym.json --out plan.json").exit_code == 0
+    fan = gym_file.parse(scenarios.read_file("plan.json") else panic("it's saved")).fans[0]
+    expect fan.clock_step_minutes == 15
+    expect fan.starts.map(run => "{run.from}-{run.until}") == ["17:58-18:15", "18:15-19:00"]
+  })
+}
+
+// Returns the changes that `suggest` lists, once the plan that it saves has been seen to pass.
+fn changes(options: Str) -> List<Text> {
+  advice = run_command("suggest gym.json --out plan.json {options}").stdout
+  expect run_command("simulate plan.json").exit_code == 0
+  advice.lines().filter_map(line => copy try line.strip_prefix("  "))
+}
+
+test "a start isn't just widened if that would keep a sensor from tripping" with scenarios {
+  // With no clock it's 17:37 until 17:55. From 17:30 until 18:00, the second class goes over.
+  options = each("--only fans", "--only fans --only caps")
+  with_gym(clock_file("sleeping_sensor.json"), () => {
+    expect changes(options) == [`Run "Cycling fan" in stage 1 from 17:30 until 18:45.`]
+  })
+}
+
+test "a cap is lowered if a widened start brings in stale air, and no other will do"
+    with scenarios {
+  // With no clock, "Through" waits until 17:50, when "Spin" is over, and the cap is 5.
+  with_gym(clock_file("stale_next_door.json"), () => {
+    expect changes("--only fans --only caps") == [
+      `Run "Through" in stage 1 from 17:00 until 19:00.`,
+      `Run "Cycling fan" in stage 2 from 17:15 until 18:00.`,
+      `Limit "Sparring" at 17:50 in "Boxing" to 4, down from 9.`,
+    ]
+  })
+}
+
+test "a trade that a widened start opens is made" with scenarios {
+  // With no clock, "Spin" is full and "Dance" has 4.
+  with_gym(clock_file("trade.json"), () => {
+    expect changes("--only fans --only caps") == [
+      `Run "Cycling fan" in stage 2 from 17:30 until 19:00.`,
+      `Run "Through" in stage 1 from 17:35 until 18:50.`,
+      `Limit "Spin" at 17:30 in "Cycling" to 18, down from 19.`,
+      `Limit "Dance" at 17:55 in "Hall" to 5, down from 10.`,
+    ]
+  })
+}
+
+test "a place that a widened start frees is given out, and can spare a room change" with scenarios {
+  // With no clock, "Flow" can have 19 in the hall, or 20 in the loft.
+  options = each("--only fans --only caps", "--only fans --only rooms --only caps")
+  with_gym(clock_file("spare_place.json"), () => {
+    expect changes(options) == [
+      `Run "Cycling fan" in stage 1 from 17:00 until 18:00.`,
+      `Run "Through" in stage 1 from 17:30 until 18:10.`,
+      `Limit "Flow" at 17:25 in "Hall" to 20, down from 22.`,
+    ]
+  })
+}

@@ -7,6 +7,7 @@ import ./day { Schedule }
 import ./fan_starts
 import ./plan { Plan, Request, has_same_rooms, seated }
 import ./rooms
+import ./time_clocks
 import ./timetable { Class }
 import ./trades
 
@@ -26,15 +27,88 @@ pub fn suggest(request: Request, remedies: [Remedy]) -> Plan? {
 
   claim if result is some(plan) and not remedies.has(:rooms) { is_in_booked_rooms(plan) }
 
-  drafts = drafts_for(request, request.booked.classes, remedies)
-  plans = drafts.filter_map(draft => complete(request, draft, remedies))
-  var best: Plan? = copy plans.min_by(plan => plan.places_lost())
-  if edit best is some(plan) {
-    settle(edit plan, remedies.filter(remedy => remedy is not :rooms))
+  if request.gym.building.fans.any(fan => fan.clock_step is not none) {
+    return for_clocks(request, remedies)
   }
 
-  if not remedies.has(:rooms) { return best }
-  with_room_changes(request, best, drafts, remedies)
+  drafts = drafts_for(request, request.booked.classes, remedies)
+  in_place = without_room_changes(request, drafts, remedies)
+  if not remedies.has(:rooms) { return in_place }
+  with_room_changes(request, in_place, drafts, remedies)
+}
+
+// Widens the plan that there would be without the clocks. More fan isn't always better air, so if
+// that costs places or the whole plan, a search that keeps to the marks may take its place.
+fn for_clocks(request: Request, remedies: [Remedy]) -> Plan? {
+  from request
+
+  unclocked = Request { ..copy request, gym: time_clocks.removed_from(request.gym) }
+  drafts = drafts_for(unclocked, request.booked.classes, remedies)
+  on_marks = drafts.map(draft => time_clocks.widen_added(request, draft))
+
+  exact = without_room_changes(unclocked, drafts, remedies)
+  var in_place = widened(request, exact, all_but_rooms(remedies))
+  if loss(in_place) > loss(exact) {
+    in_place = better(in_place, without_room_changes(request, on_marks, remedies))
+  }
+
+  if not remedies.has(:rooms) { return in_place }
+
+  // Once both plans are widened, room changes that were worth making may not be.
+  exact_moved = with_room_changes(unclocked, exact, drafts, remedies)
+  moved = if widened(request, exact_moved, remedies) is some(plan) and is_worth_it(plan, in_place) {
+    some(plan)
+  } else {
+    none
+  }
+
+  if loss(moved) <= loss(exact_moved) { return moved }
+  better(moved, with_room_changes(request, in_place, on_marks, remedies))
+}
+
+// Widens a plan's starts, and then changes only the caps and the rooms that the new air calls for.
+// Returns none if the day now fails, and caps aren't allowed.
+fn widened(request: Request, exact: Plan?, remedies: [Remedy]) -> Plan? {
+  from request
+
+  some(found) = exact else return none
+  var plan = try complete(request, time_clocks.widen_added(request, found.schedule), remedies)
+  while caps.restore_places(edit plan)
+    or trades.make_all(edit plan)
+    or (remedies.has(:rooms)
+      and (rooms.seat_more(edit plan, [:rooms]) or rooms.undo_changes(edit plan, [:rooms]))) {}
+  plan
+}
+
+// A plan has to seat as many as the one without room changes, and more if it has any.
+fn is_worth_it(plan: Plan, in_place: Plan?) -> Bool {
+  booked_rooms = plan.request.booked.classes.map(class => class.room)
+  if plan.schedule.classes.map(class => class.room) == booked_rooms {
+    return plan.places_lost() <= loss(in_place)
+  }
+
+  plan.places_lost() < loss(in_place)
+}
+
+// Any plan is better than none.
+fn loss(plan: Plan?) -> Int { plan.map(found => found.places_lost()) else Int.max_value() }
+
+// The first wins a tie.
+fn better(take first: Plan?, take second: Plan?) -> Plan? {
+  if loss(first) <= loss(second) { first } else { second }
+}
+
+fn all_but_rooms(remedies: [Remedy]) -> List<Remedy> {
+  remedies.filter(remedy => remedy is not :rooms)
+}
+
+fn without_room_changes(request: Request, drafts: [Schedule], remedies: [Remedy]) -> Plan? {
+  from request
+
+  plans = drafts.filter_map(draft => complete(request, draft, remedies))
+  var plan = copy try plans.min_by(plan => plan.places_lost())
+  settle(edit plan, all_but_rooms(remedies))
+  plan
 }
 
 // Each draft goes further than the last, and is only chosen if that saves places.
@@ -73,7 +147,7 @@ fn with_room_changes(
       and rooms.has_no_way_back(plan)
   }
 
-  to_beat = in_place.map(plan => plan.places_lost()) else Int.max_value()
+  to_beat = loss(in_place)
   if to_beat == 0 { return in_place }
 
   // The breaks that suit the booked rooms can get in the way of a swap, so the draft before the

@@ -1,4 +1,6 @@
+import ./drawn_gyms
 import ./fans { Run }
+import ./loading
 import ./samples { Booking, Sketch }
 
 fn Sketch.request(self) -> Request { Request { gym: @gym(), booked: @schedule(), max_move: 20 } }
@@ -174,4 +176,47 @@ test "a capped class isn't left to a sensor" {
   schedule = planned(sketch.request(), [:fans, :caps])
   expect schedule.classes[0].people < 25
   expect schedule.fan_starts[0].any(run => run.from <= 610 and run.until >= 640 and run.stage == 2)
+}
+
+fn is_one_short(request: Request, schedule: Schedule) -> Bool {
+  List.filled_by(schedule.classes.size, at => at).any(at => {
+    people = schedule.classes[at].people + 1
+    people <= request.booked.classes[at].people
+      and day.passes(request.gym, caps.with_people(schedule, at, people))
+  })
+}
+
+test "with clocks, any gym file gets the plan without them, widened, unless that breaks a rule" (
+  seed: u64,
+  without: Set<Remedy>,
+) {
+  set_time_limit(120s)
+  var written = drawn_gyms.draw_clocked(seed)
+  (gym, booked) = loading.load(written)
+  request = Request { gym, booked, max_move: 15 }
+  for edit fan in written.fans { fan.clock_step_minutes = none }
+  unclocked = Request { ..copy request, gym: loading.load(written).0 }
+  remedies =
+    Remedy.all.filter(remedy => remedy is :fans or not (remedy is :rooms or without.has(remedy)))
+  exact = suggest(unclocked, remedies) else return
+
+  // A clock never costs the whole plan.
+  schedule = planned(request, remedies)
+  expect worst_ppb(request, schedule) <= request.gym.limit_ppm * 1000
+  expect not is_one_short(request, schedule)
+  for at, fan in request.gym.building.fans {
+    own = request.booked.fan_starts[at]
+    step = fan.clock_step else 1
+    expect schedule.fan_starts[at][..own.size] == own
+    expect schedule.fan_starts[at][own.size..].all(
+      run => run.from % step == 0 and run.until % step == 0
+    )
+  }
+
+  wide = time_clocks.widen_added(request, exact.schedule)
+  var plan = Plan.of(request, wide) else return
+  expect schedule.fan_starts == wide.fan_starts and starts(schedule) == starts(wide)
+  if not caps.restore_places(edit plan) and not trades.make_all(edit plan) {
+    expect schedule == wide
+  }
 }

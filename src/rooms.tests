@@ -105,6 +105,22 @@ test "rooms only change if that's allowed, and seats more or makes the only plan
   expect file == in_place or places(file) > places(in_place)
 }
 
+test "both of those hold once starts have been widened" (seed: u64, without: Set<Remedy>) {
+  set_time_limit(120s)
+  written = drawn_gyms.draw_clocked(seed)
+  remedies = Remedy.all.filter(remedy => remedy is :fans | :rooms or not without.has(remedy))
+  in_place = planned(written, remedies.filter(remedy => remedy is not :rooms))
+  file = planned(written, remedies) else {
+    expect in_place is none
+    return
+  }
+
+  check_plan(written, file)
+  some(before) = in_place else return
+  has_changes = file.classes.map(class => class.room) != written.classes.map(class => class.room)
+  expect places(file) >= places(before) + if has_changes { 1 } else { 0 }
+}
+
 // Two sealed rooms, where each hard person adds 270 ppm to the small one and 90 to the main one.
 // A moderate person adds two thirds of that, and there's room for 1,080.
 fn two_studios(classes: List<gym_file.Class>) -> GymFile {
