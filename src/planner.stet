@@ -42,6 +42,9 @@ pub fn suggest(request: Request, remedies: [Remedy]) -> Plan? {
 fn for_clocks(request: Request, remedies: [Remedy]) -> Plan? {
   from request
 
+  claim if remedies.has(:caps) { result is not none }
+  claim if result is some(plan) { is_finished(request, plan, remedies.has(:rooms)) }
+
   unclocked = Request { ..copy request, gym: time_clocks.removed_from(request.gym) }
   drafts = drafts_for(unclocked, request.booked.classes, remedies)
   on_marks = drafts.map(draft => time_clocks.widen_added(request, draft))
@@ -53,23 +56,54 @@ fn for_clocks(request: Request, remedies: [Remedy]) -> Plan? {
   }
 
   if not remedies.has(:rooms) { return in_place }
-
-  // Once both plans are widened, room changes that were worth making may not be.
   exact_moved = with_room_changes(unclocked, exact, drafts, remedies)
-  moved = if widened(request, exact_moved, remedies) is some(plan) and is_worth_it(plan, in_place) {
+  with_widened_room_changes(request, in_place, exact_moved, on_marks, remedies)
+}
+
+// Room changes that were worth making in `exact` may not be once both plans are widened.
+fn with_widened_room_changes(
+  request: Request,
+  take in_place: Plan?,
+  exact: Plan?,
+  drafts: [Schedule],
+  remedies: [Remedy],
+) -> Plan? {
+  from request, in_place
+  proved require remedies.has(:rooms)
+  proved require if in_place is some(plan) { is_finished(request, plan, false) }
+
+  claim if old in_place is some(before) {
+    result is some(plan)
+      and seated(plan.schedule) >= seated(before.schedule)
+      and (is_in_booked_rooms(plan) or seated(plan.schedule) > seated(before.schedule))
+  }
+
+  claim if result is some(plan) { is_finished(request, plan, true) }
+
+  moved = if widened(request, exact, remedies) is some(plan) and is_worth_it(plan, in_place) {
     some(plan)
   } else {
     none
   }
 
-  if loss(moved) <= loss(exact_moved) { return moved }
-  better(moved, with_room_changes(request, in_place, on_marks, remedies))
+  if moved is not none and loss(moved) <= loss(exact) { return moved }
+  better(moved, with_room_changes(request, in_place, drafts, remedies))
 }
 
 // Widens a plan's starts, and then changes only the caps and the rooms that the new air calls for.
 // Returns none if the day now fails, and caps aren't allowed.
 fn widened(request: Request, exact: Plan?, remedies: [Remedy]) -> Plan? {
   from request
+
+  claim if exact is not none and remedies.has(:caps) { result is not none }
+  claim if result is some(plan) { plan.request == request and is_settled(plan) }
+  claim if result is some(plan) and remedies.has(:rooms) {
+    rooms.has_no_better_room(plan) and rooms.has_no_way_back(plan)
+  }
+
+  claim if result is some(plan) and not remedies.has(:rooms) {
+    exact is some(found) and has_same_rooms(found.schedule.classes, plan.schedule.classes)
+  }
 
   some(found) = exact else return none
   var plan = try complete(request, time_clocks.widen_added(request, found.schedule), remedies)
@@ -104,6 +138,11 @@ fn all_but_rooms(remedies: [Remedy]) -> List<Remedy> {
 
 fn without_room_changes(request: Request, drafts: [Schedule], remedies: [Remedy]) -> Plan? {
   from request
+  proved require drafts.size > 0
+    and every draft in drafts { has_same_rooms(request.booked.classes, draft.classes) }
+
+  claim if remedies.has(:caps) { result is not none }
+  claim if result is some(plan) { is_finished(request, plan, false) }
 
   plans = drafts.filter_map(draft => complete(request, draft, remedies))
   var plan = copy try plans.min_by(plan => plan.places_lost())
@@ -196,6 +235,16 @@ spec fn is_in_booked_rooms(plan: Plan) -> Bool {
 
 spec fn is_settled(plan: Plan) -> Bool {
   caps.has_no_spare_place(plan) and trades.has_no_trade_left(plan)
+}
+
+spec fn is_finished(request: Request, plan: Plan, may_change_rooms: Bool) -> Bool {
+  plan.request == request
+    and is_settled(plan)
+    and if may_change_rooms {
+      rooms.has_no_better_room(plan) and rooms.has_no_way_back(plan)
+    } else {
+      is_in_booked_rooms(plan)
+    }
 }
 
 // Hands out the places that there are, and takes back the changes that aren't needed for them. Room

@@ -30,9 +30,34 @@ pub fn widen_added(request: Request, take schedule: Schedule) -> Schedule {
 // around it, and those in one stage that then touch or overlap become one. If the fan has no clock,
 // they stay as they are.
 pub fn widened(fan: Fan, runs: [Run]) -> List<Run> {
+  claim if fan.clock_step is none { result == runs }
+  claim if fan.clock_step is some(step) {
+    every run in result { run.from % step == 0 and run.until % step == 0 }
+  }
+
+  // No minute of any run is lost.
+  claim every run in runs { is_covered(run, result) }
+
+  // No minute is added but those between a run and the marks around it.
+  claim if fan.clock_step is some(step) {
+    every wide in result {
+      every minute in wide.from..wide.until { is_reached(runs, step, wide.stage, minute) }
+    }
+  }
+
   step = fan.clock_step else return copy runs
   var joined = List<Run>()
-  for run in runs.sorted_by(run => run.from) {
+  in_time_order = runs.sorted_by(run => run.from)
+  for done, run in in_time_order {
+    invariant every earlier in in_time_order[..done] { is_covered(earlier, joined) }
+    invariant every other in joined {
+      every later in in_time_order[done..] { other.from <= later.from }
+    }
+
+    invariant every other in joined {
+      every minute in other.from..other.until { is_reached(runs, step, other.stage, minute) }
+    }
+
     wide = outward(run, step)
     if joined.find_last_where(other => other.stage == wide.stage) is some(at)
         and joined[at].until >= wide.from {
@@ -43,6 +68,18 @@ pub fn widened(fan: Fan, runs: [Run]) -> List<Run> {
   }
 
   joined
+}
+
+spec fn is_covered(run: Run, runs: [Run]) -> Bool {
+  any wide in runs {
+    wide.stage == run.stage and wide.from <= run.from and run.until <= wide.until
+  }
+}
+
+spec fn is_reached(runs: [Run], step: ClockStep, stage: Int, minute: Int) -> Bool {
+  any run in runs {
+    run.stage == stage and run.from / step * step <= minute < (run.until + step - 1) / step * step
+  }
 }
 
 fn outward(run: Run, step: ClockStep) -> Run {
