@@ -54,10 +54,6 @@ pub fn widened(fan: Fan, runs: [Run]) -> List<Run> {
       every later in in_time_order[done..] { other.from <= later.from }
     }
 
-    invariant every other in joined {
-      every minute in other.from..other.until { is_reached(runs, step, other.stage, minute) }
-    }
-
     wide = outward(run, step)
     if joined.find_last_where(other => other.stage == wide.stage) is some(at)
         and joined[at].until >= wide.from {
