@@ -202,6 +202,17 @@ test "following the printed advice for any gym file gives the saved file, which 
   }
 }
 
+test "so does following it for fans on clocks" (seed: u64) {
+  set_time_limit(120s)
+  written = drawn_gyms.draw_clocked(seed)
+  (gym, booked) = loading.load(written)
+  request = plan.Request { gym, booked, max_move: 15 }
+  found = try planner.suggest(request, Remedy.all)
+  revised = followed(written, describe(found))
+  expect revised == gym_file.parse(saving.revised(written, found).to_text())
+  expect passes(revised)
+}
+
 test "each class in any gym file is warned about just if a smaller turnout fails" (seed: u64) {
   set_time_limit(120s)
   written = GymFile { ..drawn_gyms.draw(seed), control: :sensors }

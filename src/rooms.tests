@@ -111,7 +111,9 @@ test "both of those hold once starts have been widened" (seed: u64, without: Set
   remedies = Remedy.all.filter(remedy => remedy is :fans | :rooms or not without.has(remedy))
   in_place = planned(written, remedies.filter(remedy => remedy is not :rooms))
   file = planned(written, remedies) else {
-    expect in_place is none
+    var unclocked = copy written
+    for edit fan in unclocked.fans { fan.clock_step_minutes = none }
+    expect in_place is none and planned(unclocked, remedies) is none
     return
   }
 

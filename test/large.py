@@ -34,13 +34,21 @@ def large_club(room_count=8, classes_per_room=8):
     }
 
 
-def flexible_club():
+def flexible_club(room_count=8):
     """The same club, where a class may use the studio on either side, and instructors go round."""
-    gym = large_club() | {"changeover_minutes": 10}
+    gym = large_club(room_count) | {"changeover_minutes": 10}
     for at, booked in enumerate(gym["classes"]):
         room, slot = divmod(at, 8)
-        booked["other_rooms"] = [f"Studio {(room + step) % 8}" for step in [1, -1]]
+        booked["other_rooms"] = [f"Studio {(room + step) % room_count}" for step in [1, -1]]
         booked["instructor"] = f"Coach {(room + slot) % 8}"
+    return gym
+
+
+def clocked_club():
+    """Half of that club, with its fans on time clocks of four different steps."""
+    gym = flexible_club(4)
+    for fan, step in zip(gym["fans"], [15, 20, 30, 60]):
+        fan["clock_step_minutes"] = step
     return gym
 
 
@@ -78,7 +86,7 @@ def run(arguments, exit_code):
     print(f"{time.monotonic() - began:5.1f} s  {arguments}")
 
 
-for gym in [large_club(), flexible_club(), extremes(), downwind()]:
+for gym in [large_club(), flexible_club(), clocked_club(), extremes(), downwind()]:
     with open("gym.json", "w") as file:
         json.dump(gym, file)
     run("simulate gym.json", 1)
@@ -88,7 +96,11 @@ for gym in [large_club(), flexible_club(), extremes(), downwind()]:
         run(f"suggest gym.json --control {control} --out plan.json", 0)
         run("simulate plan.json", 0)
         with open("plan.json") as file:
-            for booked, planned in zip(gym["classes"], json.load(file)["classes"], strict=True):
+            plan = json.load(file)
+            for fan, planned in zip(gym.get("fans", []), plan["fans"], strict=True):
+                marks = {clock(at).zfill(5) for at in range(0, 1441, fan.get("clock_step_minutes", 1))}
+                assert all({start["from"], start["until"]} <= marks for start in planned["starts"])
+            for booked, planned in zip(gym["classes"], plan["classes"], strict=True):
                 assert isinstance(planned["people"], int) and planned["people"] <= booked["people"]
                 assert not booked.get("fixed") or planned["start"] == booked["start"].zfill(5)
                 others = [] if booked.get("fixed") else booked.get("other_rooms", [])
