@@ -205,6 +205,31 @@ test "every command refuses an instructor who's in two places" with scenarios {
   })
 }
 
+test "a class isn't moved onto another that has its instructor in another spelling" with scenarios {
+  (first, second) =
+    each(("Işık", "IŞIK"), ("O'Neil", "O’Neil"), ("Νίκος", "ΝΙΚΟΣ"), ("Ann Lee", "Ann  Lee"))
+
+  with_gym(studio_file("two_spellings.json").replace("Işık", first).replace("IŞIK", second), () => {
+    expect run_command("suggest gym.json --out plan.json")
+      == CommandResult { stdout: studio_file("two_spellings.txt") }
+    saved = gym_file.parse(scenarios.read_file("plan.json") else panic("it's saved")).classes
+    expect saved[1].instructor == gym_file.Name(first)
+    expect saved[2].instructor == gym_file.Name(second)
+  })
+}
+
+test "two spellings of an instructor can't be booked to overlap" with scenarios {
+  gym = studio_file("two_spellings.json")
+    .replace("Işık", "Νίκος  O'Neil")
+    .replace("IŞIK", "ΝΙΚΟΣ O’NEIL")
+    .replace("18:30", "18:15")
+  with_gym(gym, () => {
+    stderr = `freshair: "HIIT" at 17:45 in "Small" and "Yoga" at 18:15 in "Main" overlap, `
+      + "and \"Νίκος  O'Neil\" teaches both\n"
+    expect run_command("simulate gym.json") == CommandResult { exit_code: 2, stderr }
+  })
+}
+
 test "suggest leaves time to change over" with scenarios {
   name = each("short_changeover", "pushed")
   with_gym(studio_file("{name}.json"), () => {
