@@ -1,3 +1,4 @@
+import random { Rng }
 import ./drawn_gyms
 
 const evening: Str = embed "../examples/evening.json"
@@ -117,6 +118,54 @@ test "an instructor's overlap is refused however the name is spelled, even withi
     "\"Early spin\" at 17:00 in \"Cycling\" and \"Stretch\" at 17:30 in \"{room}\" overlap, "
       + `and "Zoë" teaches both`
   expect load(file) fails Refusal(refusal) and refusal.message == message
+}
+
+// Each row has the ways to write one letter, and no two rows are the same letter.
+const letters: List<List<Text>> = [
+  ["i", "ı", "I", "İ", "í", "Ï", "I\u{307}"],
+  ["e", "E", "é", "E\u{301}", "ệ"],
+  ["s", "S", "ş", "Š"],
+  ["o", "O", "ö", "Ő"],
+  ["ø", "Ø", "ǿ"],
+  ["ο", "Ο", "ό", "Ὄ"],
+  ["σ", "ς", "Σ"],
+  ["ι", "Ι", "ί", "ΐ", "Ϊ"],
+  ["и", "И"],
+  ["й", "Й", "и\u{306}"],
+  ["か"],
+  ["が", "か\u{3099}"],
+  ["क"],
+  ["कु"],
+  ["-"],
+  ["."],
+  ["2"],
+]
+
+const fillers: List<Text> = ["", "", "", " ", "  ", "\u{a0}", "\u{3000}", "'", "’", "‘", "ʼ"]
+
+fn spelled(edit rng: Rng, rows: [Int]) -> gym_file.Name {
+  var name = copy fillers[rng.below(fillers.size)]
+  for row in rows {
+    name.add(letters[row][rng.below(letters[row].size)])
+    name.add(fillers[rng.below(fillers.size)])
+  }
+
+  gym_file.Name(name)
+}
+
+test "two names are one instructor just if they have the same letters" (seed: u64) {
+  var rng = random.new(seed), file = gym_file.parse(evening)
+  first = List.filled_by(1 + rng.below(6), _ => rng.below(letters.size))
+  var second = copy first
+  at = rng.below(first.size)
+  for row in 0..letters.size {
+    second[at] = row
+
+    // These two classes overlap, in different rooms.
+    file.classes[0].instructor = spelled(edit rng, first)
+    file.classes[3].instructor = spelled(edit rng, second)
+    if first == second { expect load(file) fails Refusal(_) } else { expect load(file) succeeds }
+  }
 }
 
 test "other_rooms may repeat a room or name the class's own, but has to name rooms" {
