@@ -48,8 +48,10 @@
 - Two classes that had less than the changeover keep what they had, in whichever room or order they
   end up. Two that shared nothing in the file get the whole changeover once they share a room.
 - A class that's capped at 0 still holds its room and its instructor.
-- An instructor's name can't be blank, and an accent is the same however it was typed. A name in
-  `other_rooms` has to be spelled just as the room is, even on a fixed class.
+- An instructor's name can't be blank. Spaces and apostrophes (' ‘ ’ ʼ) are left out when names are
+  matched, so "O'Neil", "O Neil" and "ONeil" are one person. A mark on a letter that isn't Latin or
+  Greek counts, however it was typed.
+- A name in `other_rooms` has to be spelled just as the room is, even on a fixed class.
 - Two classes may swap rooms whether or not they're on at the same time.
 - A class goes back to its booked room if a move or a fan start lets it, where those are allowed.
   Once starts have been widened, it only goes back if it needs neither.

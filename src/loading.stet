@@ -284,7 +284,7 @@ fn load_class(file: GymFile, class: gym_file.Class) -> Class {
     people: class.people,
     effort: class.effort,
     is_fixed: class.fixed,
-    instructor: class.instructor.map(name => unicode.name_key(name)),
+    instructor: class.instructor.map(name => timetable.instructor_key(name)),
     usable_rooms: file.rooms.map(other => other.name == class.room or others.has(other.name)),
   }
 }

@@ -107,10 +107,10 @@ test "an off_ppm is refused by itself too, if the fan has no sensors" {
 test "an instructor's overlap is refused however the name is spelled, even within one room" {
   var file = gym_file.parse(evening)
   file.classes[0].instructor = "Zoë"
-  file.classes[3].instructor = "Zoe"
+  file.classes[3].instructor = "Zoey"
   expect load(file) succeeds
 
-  file.classes[3].instructor = gym_file.Name(each("Zoë", "ZOË", "  zoë "))
+  file.classes[3].instructor = gym_file.Name(each("Zoë", "ZOË", "  zoë ", "Zoe"))
   room = each("Yoga", "Cycling")
   file.classes[3].room = gym_file.Name(room)
   file.classes[3].minutes = 20

@@ -1,5 +1,4 @@
 // What a gym file stands for, for proofs alone. Loading and saving are both held to it.
-import unicode
 import ./airflow { Flow, Place, surplus }
 import ./building
 import ./day { Gym, Schedule }
@@ -37,7 +36,7 @@ pub spec fn is_class(rooms: [Room], written: gym_file.Class, class: timetable.Cl
     and class.people == written.people
     and class.effort == written.effort
     and class.is_fixed == written.fixed
-    and class.instructor == written.instructor.map(name => unicode.name_key(name))
+    and class.instructor == written.instructor.map(name => timetable.instructor_key(name))
     and class.usable_rooms.size == rooms.size
     and every at, is_usable in class.usable_rooms {
       is_usable == (rooms[at].name == written.room or lists(written, rooms[at].name))

@@ -1,4 +1,5 @@
 // Classes, and what makes a timetable one that can be run.
+import unicode
 import ./clock { Minute }
 
 // The carbon dioxide that an average adult exhales, at about 14.4 liters an hour for each MET.
@@ -16,8 +17,8 @@ pub type Length = Int where 1 <= it <= 24 * 60
 // The minutes that it takes to clear a room, or for an instructor to get to the next class.
 pub type Changeover = Int where 0 <= it <= 120
 
-// `instructor` is a key, which is the same for every spelling of one name. `usable_rooms` says of
-// each room whether the class was booked in it or has it listed, so a room change leaves it alone.
+// `instructor` is the name's `instructor_key`. `usable_rooms` says of each room whether the class
+// was booked in it or has it listed, so a room change leaves it alone.
 pub data Class {
   name: Text,
   room: Size,
@@ -28,6 +29,25 @@ pub data Class {
   is_fixed: Bool = false,
   instructor: Text? = none,
   usable_rooms: List<Bool> = [],
+}
+
+// Leaves out case, spaces, apostrophes, and accents on Latin and Greek letters. In other scripts, a
+// mark often makes another letter.
+pub fn instructor_key(name: Str) -> Text {
+  var key = "", drops_marks = false
+  for c in unicode.nfd(unicode.name_key(name)).chars {
+    if c.is_space() or c is '\'' | '‘' | '’' | 'ʼ' { continue }
+    if unicode.category(c) is :nonspacing_mark {
+      if drops_marks { continue }
+    } else {
+      drops_marks = unicode.script(c) is :latin | :greek
+    }
+
+    // Turkish pairs I with ı, and İ with i.
+    key.push_char(if c == 'ı' { 'i' } else { c })
+  }
+
+  key
 }
 
 pub fn Class.end(self) -> Int { @start + @minutes }
