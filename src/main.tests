@@ -48,6 +48,24 @@ test "compare sets timers beside sensors" with scenarios {
   })
 }
 
+const long_timer: Str = embed "../test/energy/long_timer.json"
+const long_timer_compared: Str = embed "../test/energy/long_timer.txt"
+
+test "compare counts a timer's running outside opening hours" with scenarios {
+  with_gym(long_timer, () => {
+    expect run_command("compare gym.json") == CommandResult { stdout: long_timer_compared }
+  })
+}
+
+const past_closing: Str = embed "../test/energy/past_closing.json"
+const past_closing_compared: Str = embed "../test/energy/past_closing.txt"
+
+test "compare counts a start before opening, and a sensor's running after closing" with scenarios {
+  with_gym(past_closing, () => {
+    expect run_command("compare gym.json") == CommandResult { stdout: past_closing_compared }
+  })
+}
+
 test "the CSV shows that the air is far ahead of the sensor that starts the fan" with scenarios {
   with_gym(evening, () => {
     output = run_command("simulate gym.json --control sensors --csv").stdout
