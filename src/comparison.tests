@@ -1,3 +1,6 @@
+import ./drawn_gyms
+import ./gym_file { GymFile, Time }
+import ./loading
 import ./samples { Booking, Sketch }
 
 test "energy is each stage's watts for as long as it runs" {
@@ -26,4 +29,46 @@ test "the air decides before the energy does" {
   expect verdict(total(0, 1), total(0, 1)) == "Both keep the day within the limit."
   expect verdict(total(2, 1), total(1, 9)).ends_with("less time over it with sensors.")
   expect verdict(total(2, 1), total(2, 9)) == "Neither keeps the day within the limit."
+}
+
+// Returns the figures for timers and for sensors, from the row that has this label.
+fn figures(printed: Str, label: Str) -> List<Text> {
+  line = printed.lines().first_where(line => line.starts_with(label)) else panic("it has a row")
+  line[label.size..].words().map(word => copy word)
+}
+
+test "for any gym file, the fans' figures are for 24 hours and the air's are for opening hours" (
+  seed: u64,
+) {
+  written = drawn_gyms.draw(seed)
+  (gym, schedule) = loading.load(written)
+  printed = describe(gym, schedule)
+  var energies = List<Int>(), both_pass = true
+  for column, control in Control.all {
+    file = GymFile { ..copy written, control }
+    always_open = GymFile { ..copy file, opens: Time { minute: 0 }, closes: Time { minute: 1440 } }
+    var watt_minutes = 0
+    for at, stages in day.run(loading.load(always_open).0, schedule).stages {
+      fan = file.fans[at]
+      running = stages.filter(stage => stage > 0)
+      expect figures(printed, "{fan.name}: minutes on")[column] == "{running.size}"
+      watt_minutes += running.sum(stage => Int(fan.stages[stage - 1].watts))
+    }
+
+    kwh = try figures(printed, "Fan energy, kWh")[column].to_float()
+    expect ((kwh * 60_000.0).round() - F64(watt_minutes)).abs() <= 300.0
+    energies.push(watt_minutes)
+
+    open = day.run(loading.load(file).0, schedule)
+    for at, samples in open.rooms {
+      expect figures(printed, "{file.rooms[at].name}: peak ppm")[column]
+        == "{report.peak_ppm(samples)}"
+    }
+
+    both_pass = both_pass and open.is_within(file.limit_ppm)
+  }
+
+  expect printed.contains("Both keep") == both_pass
+  expect printed.contains("timers use less") == (both_pass and energies[0] < energies[1])
+  expect printed.contains("sensors use less") == (both_pass and energies[1] < energies[0])
 }
