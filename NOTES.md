@@ -70,4 +70,6 @@
   trimmed may stay so.
 - `--out` records the control that was used, and never replaces the gym's own file.
 - If no plan is found, `--out` saves nothing, so a file from an earlier run stays as it was.
+- For the fan time and energy in `compare`, the rooms have outdoor air at 00:00, and nothing after
+  24:00 counts.
 - A CSV row is the start of its minute, so the CSV can miss a peak within one, or at closing.

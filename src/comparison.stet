@@ -3,28 +3,40 @@ import unicode
 import ./day { Day, Gym, Schedule }
 import ./fans { Control }
 import ./report
+import ./timetable { Hours }
 
-// What a day comes to. A person-minute is one person in a class for a minute.
-data Totals { stale_person_minutes: Int, watt_minutes: Int, is_within_limit: Bool }
+// What a day comes to. A person-minute is one person in a class for a minute. `minutes_on` has an
+// item for each fan.
+data Totals {
+  stale_person_minutes: Int,
+  minutes_on: List<Int>,
+  watt_minutes: Int,
+  is_within_limit: Bool,
+}
 
 fn totals(gym: Gym, schedule: Schedule, outcome: Day) -> Totals {
+  // The air only matters in opening hours, but a fan uses energy whenever it runs.
+  stages = day.run(Gym { ..gym, hours: Hours { opens: 0, closes: 24 * 60 } }, schedule).stages
   var watt_minutes = 0
   for at, fan in gym.building.fans {
-    watt_minutes += outcome.stages[at].sum(stage => Int(fan.watts(stage)))
+    watt_minutes += stages[at].sum(stage => Int(fan.watts(stage)))
   }
 
   Totals {
     stale_person_minutes: schedule.classes.sum(class => {
       class.people * report.minutes_over(gym, report.during(gym, outcome, class))
     }),
+    minutes_on: stages.map(minutes => minutes.count(stage => stage > 0)),
     watt_minutes,
     is_within_limit: outcome.is_within(gym.limit_ppm),
   }
 }
 
 pub fn describe(gym: Gym, schedule: Schedule) -> Text {
-  timed = day.run(Gym { ..gym, control: :timers }, schedule)
-  sensed = day.run(Gym { ..gym, control: :sensors }, schedule)
+  on_timers = Gym { ..gym, control: :timers }
+  on_sensors = Gym { ..gym, control: :sensors }
+  timed = day.run(on_timers, schedule)
+  sensed = day.run(on_sensors, schedule)
   var rows: List<List<Text>> = [["", "Timers", "Sensors"]]
   for at, room in gym.building.rooms {
     rows.push(
@@ -32,19 +44,12 @@ pub fn describe(gym: Gym, schedule: Schedule) -> Text {
     )
   }
 
+  timers = totals(on_timers, schedule, timed)
+  sensors = totals(on_sensors, schedule, sensed)
   for at, fan in gym.building.fans {
-    rows.push(
-      row(
-        "{fan.name}: minutes on",
-        timed,
-        sensed,
-        outcome => "{outcome.stages[at].count(stage => stage > 0)}",
-      )
-    )
+    rows.push(row("{fan.name}: minutes on", timers, sensors, total => "{total.minutes_on[at]}"))
   }
 
-  timers = totals(gym, schedule, timed)
-  sensors = totals(gym, schedule, sensed)
   rows.push(
     row(
       "Fan energy, kWh",

@@ -19,7 +19,12 @@ test "person-minutes count those in a class while it's over the limit" {
 }
 
 fn total(stale_person_minutes: Int, watt_minutes: Int) -> Totals {
-  Totals { stale_person_minutes, watt_minutes, is_within_limit: stale_person_minutes == 0 }
+  Totals {
+    stale_person_minutes,
+    minutes_on: [],
+    watt_minutes,
+    is_within_limit: stale_person_minutes == 0,
+  }
 }
 
 test "the air decides before the energy does" {
