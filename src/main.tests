@@ -171,6 +171,15 @@ test "a class isn't capped if it passes when it's full, even if fewer would fail
   })
 }
 
+const scattered: Str = embed "../test/turnouts/scattered.json"
+const scattered_advice: Str = embed "../test/turnouts/scattered.txt"
+
+test "a warning names every turnout that fails" with scenarios {
+  with_gym(scattered, () => {
+    expect run_command("suggest gym.json") == CommandResult { stdout: scattered_advice }
+  })
+}
+
 // Each gym file has what `suggest` prints for it beside it.
 const traded: [(Str, [u8])] = embed "../test/trades/"
 
