@@ -213,9 +213,31 @@ test "so does following it for fans on clocks" (seed: u64) {
   expect passes(revised)
 }
 
-test "each class in any gym file is warned about just if a smaller turnout fails" (seed: u64) {
+// Reads words such as "0 to 1, 5 to 9 or 11" as the numbers that they name.
+fn named_turnouts(words: Str) -> List<Int> {
+  words.replace(" or ", ", ").split(',').list().flat_map(item => {
+    (first, last) = item.trim().cut_text(" to ")
+    List.filled_by(number(last else first) - number(first) + 1, step => number(first) + step)
+  })
+}
+
+// Every fan watches every room, and the limit is the day's peak, so a fan that's late often shows.
+fn only_just_passing(take file: GymFile) -> GymFile {
+  for edit room in file.rooms { room.sensor_lag_seconds = room.sensor_lag_seconds else 600 }
+  for edit fan in file.fans {
+    if not fan.sensors.is_empty() { fan.sensors = file.rooms.map(room => room.name) }
+  }
+
+  (gym, booked) = loading.load(file)
+  peaks = day.run(gym, booked).rooms.map(samples => report.peak_ppm(samples))
+  file.limit_ppm = (peaks.max() else panic("there's a room")) + 1
+  file
+}
+
+test "the warnings for any gym file name all the turnouts that fail, and no others" (seed: u64) {
   set_time_limit(120s)
-  written = GymFile { ..drawn_gyms.draw(seed), control: :sensors }
+  drawn = GymFile { ..drawn_gyms.draw(seed), control: :sensors }
+  written = if each(false, true) { only_just_passing(drawn) } else { drawn }
   (gym, booked) = loading.load(written)
   request = plan.Request { gym, booked, max_move: 0 }
   found = try planner.suggest(request, Remedy.all)
@@ -223,18 +245,19 @@ test "each class in any gym file is warned about just if a smaller turnout fails
   var failing = List<(Int, Int)>()
   for at, class in revised.classes {
     var emptier = copy revised
-    for turnout in reverse 0..class.people {
+    for turnout in 0..class.people {
       emptier.classes[at].people = turnout
-      if passes(emptier) { continue }
-      failing.push((at, turnout))
-      break
+      if not passes(emptier) { failing.push((at, turnout)) }
     }
   }
 
-  warned = describe(found).lines().filter_map(line => {
-    turnout = try line.cut_text(" turnout of ").1
-    (Int(named_class(written, line)), number(turnout.cut(' ').0))
-  })
+  var warned = List<(Int, Int)>()
+  for line in describe(found).lines() {
+    rest = line.cut_text(" turnout of ").1 else continue
+    for turnout in named_turnouts(rest.cut_text(" for ").0) {
+      warned.push((named_class(written, line), turnout))
+    }
+  }
 
   expect warned == failing
 }
