@@ -27,6 +27,7 @@
     that brings both back.
 14. Every start that's suggested for a fan with `clock_step_minutes` begins and ends on one of its
     marks.
+15. A warning names all the turnouts that fail for its class, and no others.
 
 ## Other rules
 - The limit applies to the air itself, and not to what a sensor reads, in every room, at every moment

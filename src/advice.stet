@@ -1,8 +1,10 @@
 // Words a plan for the manager.
+import parallel
 import ./caps
 import ./clock
 import ./plan { Plan }
 import ./report
+import ./timetable { People }
 
 pub fn describe(plan: Plan) -> Text {
   warnings = section("Careful", warning_lines(plan))
@@ -86,12 +88,29 @@ fn cap_lines(plan: Plan) -> List<Text> {
 
 // The day may count on any class to trip a sensor, whether or not it's capped.
 fn warning_lines(plan: Plan) -> List<Text> {
+  turnouts = parallel.filled_by(plan.schedule.classes.size, at => caps.failing_turnouts(plan, at))
   var lines = List<Text>()
-  for at in 0..plan.schedule.classes.size {
-    people = caps.failing_turnout(plan, at) else continue
-    turnout = "a turnout of {people} for {class_label(plan, at)}"
+  for at, failing in turnouts {
+    if failing.is_empty() { continue }
+    turnout = "a turnout of {in_ranges(failing)} for {class_label(plan, at)}"
     lines.push("With {turnout}, the fans react differently and the day fails.")
   }
 
   lines
+}
+
+// Words rising numbers as in "0 to 1, 5 to 9 or 11".
+fn in_ranges(numbers: [People]) -> Text {
+  var ranges = List<(People, People)>()
+  for number in numbers {
+    if edit ranges.last() is some(range) and range.1 + 1 == number {
+      range.1 = number
+    } else {
+      ranges.push((number, number))
+    }
+  }
+
+  var items = ranges.map(((low, high)) => if low == high { "{low}" } else { "{low} to {high}" })
+  last = items.pop() else panic("there's a number")
+  if items.is_empty() { last } else { "{items.join(", ")} or {last}" }
 }

@@ -24,6 +24,13 @@ test "a cap comes with a warning if a smaller turnout fails" {
   expect describe(capped).starts_with(capped_with_warning)
 }
 
+test "turnouts that are in a row make a range, and the last item follows an or" {
+  expect in_ranges([7]) == "7"
+  expect in_ranges([3, 4]) == "3 to 4"
+  expect in_ranges([3, 7]) == "3 or 7"
+  expect in_ranges([0, 2, 4, 5, 6]) == "0, 2 or 4 to 6"
+}
+
 test "the warning goes with its own class, wherever that's listed" {
   bookings: List<Booking> = [Booking { people: 9 }, Booking { people: 10, gap: 15, minutes: 10 }]
   sketch = Sketch { door: 0, control: :sensors, limit: 1300, bookings }
@@ -43,7 +50,7 @@ test "a class that isn't capped gets the warning too" {
   found = try planner.suggest(request, Remedy.all)
   expect found.places_lost() == 0
   expect not day.passes(request.gym, caps.with_people(found.schedule, 0, 12))
-  expect describe(found).contains("turnout of 12")
+  expect describe(found).contains("turnout of 0 to 12 for")
 }
 
 test "so does a day that needs no change" {

@@ -1,5 +1,6 @@
 // Finds attendance caps.
-import ./day { Gym, Schedule }
+import ./day { Gym, Rerun, Schedule }
+import ./equations
 import ./plan { Plan, Request, has_same_rooms, keeps_seats_and_rooms, may_be_offered }
 import ./report
 import ./timetable { Class, People }
@@ -135,28 +136,43 @@ fn raise_cap(edit plan: Plan, at: Size, reach: Int) -> Bool {
 }
 
 // With sensors, a smaller class can trip a fan later or not at all, and so leave worse air. Returns
-// the largest turnout short of a full class that fails, when the other classes are full.
-pub fn failing_turnout(plan: Plan, at: Size) -> People? {
-  // A turnout that's named does fail.
-  claim if result is some(turnout) {
-    turnout < plan.schedule.classes[at].people
-      and not day.passes(plan.request.gym, with_people(plan.schedule, at, turnout))
-  }
+// the turnouts short of a full class that fail, in rising order, when the other classes are full.
+pub fn failing_turnouts(plan: Plan, at: Size) -> List<People> {
+  claim every turnout in result { turnout < plan.schedule.classes[at].people }
+  claim every next in 1..result.size { result[next - 1] < result[next] }
 
-  // With sensors, every larger one passes, and so does every turnout if none is named.
+  // With sensors, a turnout is named just if it fails. With timers, none is.
+  claim if plan.request.gym.control is :timers { result.is_empty() }
   claim if plan.request.gym.control is :sensors {
-    every turnout in 0..plan.schedule.classes[at].people {
-      (result is some(named) and turnout <= named)
-        or day.passes(plan.request.gym, with_people(plan.schedule, at, turnout))
-    }
+    names_those_that_fail(plan, at, result, plan.schedule.classes[at].people)
   }
 
-  if plan.request.gym.control is :timers { return none }
-  for people in reverse 0..plan.schedule.classes[at].people {
-    if not day.passes(plan.request.gym, with_people(copy plan.schedule, at, people)) {
-      return people
+  var failing = List<People>()
+  if plan.request.gym.control is :timers { return failing }
+  var rerun = Rerun.new(plan.request.gym, plan.schedule)
+  rerun.run_until(plan.schedule.classes[at].start)
+  for people in 0..plan.schedule.classes[at].people {
+    invariant every turnout in failing { turnout < people }
+    invariant names_those_that_fail(plan, at, failing, people)
+
+    var trial = copy rerun
+    trial.set_people(at, people)
+    prove every other: Schedule {
+      if day.is_resized(plan.schedule, other, at, people) { other == trial.schedule }
     }
+
+    if not trial.passes() { failing.push(people) }
   }
 
-  none
+  failing
+}
+
+spec fn names_those_that_fail(plan: Plan, at: Int, named: [People], below: Int) -> Bool {
+  every turnout in 0..below {
+    every trial: Schedule {
+      if day.is_resized(plan.schedule, trial, at, turnout) {
+        named.has(turnout) == not equations.stays_within_limit(plan.request.gym, trial)
+      }
+    }
+  }
 }

@@ -40,10 +40,10 @@ test "with sensors, a turnout that's too small to start the fan is found" {
   }
 
   request = Request { gym: sketch.gym(), booked: sketch.schedule(), max_move: 0 }
-  expect failing_turnout(try Plan.of(request, request.booked), 0) == 1
+  expect failing_turnouts(try Plan.of(request, request.booked), 0) == [1]
 }
 
-test "of several turnouts that fail, the largest is named" {
+test "of several turnouts that fail, all are found" {
   // Each resting person adds 45 ppm, so it takes ten to start the fan in time to clear the studio.
   // One or none leave little enough that it needn't.
   first = Booking { people: 12, effort: :resting }
@@ -54,7 +54,7 @@ test "of several turnouts that fail, the largest is named" {
     .filled_by(12, people => people)
     .filter(people => not day.passes(request.gym, with_people(request.booked, 0, people)))
   expect failing == [2, 3, 4, 5, 6, 7, 8, 9]
-  expect failing_turnout(try Plan.of(request, request.booked), 0) == 9
+  expect failing_turnouts(try Plan.of(request, request.booked), 0) == failing
 }
 
 test "no loss is likely just if the day passes" (seed: u64) {

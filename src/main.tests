@@ -100,7 +100,7 @@ test "suggest exits with 1 if the allowed remedies aren't enough" with scenarios
 }
 
 const stretch_warning = "Careful\n"
-  + `  With a turnout of 1 for "Stretch" at 17:15 in "Yoga", `
+  + `  With a turnout of 0 to 1 for "Stretch" at 17:15 in "Yoga", `
   + "the fans react differently and the day fails.\n\n"
 
 test "a saved plan reruns to the day that was promised, under the same control" with scenarios {
@@ -167,7 +167,7 @@ test "a class isn't capped if it passes when it's full, even if fewer would fail
     advice = run_command("suggest gym.json --only caps").stdout
     expect advice.lines().filter(line => line.contains("Limit"))
       == [`  Limit "Early" at 17:00 in "Studio" to 4, down from 6.`]
-    expect advice.contains(`With a turnout of 5 for "Late"`)
+    expect advice.contains(`With a turnout of 4 to 5 for "Late"`)
   })
 }
 

@@ -2,7 +2,7 @@ Attendance caps
   Limit "Spin" at 17:00 in "Cycling" to 9, down from 15.
 
 Careful
-  With a turnout of 1 for "Spin" at 17:00 in "Cycling", the fans react differently and the day fails.
+  With a turnout of 0 to 1 for "Spin" at 17:00 in "Cycling", the fans react differently and the day fails.
 
 The whole day, rerun with these changes:
 Fans on sensors. Levels are ppm of CO2, and the limit is 1500.
