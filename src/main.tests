@@ -158,6 +158,18 @@ test "no class moves by more than half an hour, unless that's allowed" with scen
   })
 }
 
+const past_fixed: Str = embed "../test/breaks/past_fixed.json"
+const past_fixed_advice: Str = embed "../test/breaks/past_fixed.txt"
+
+test "a class moves past a fixed one to seat everyone, and no further than it needs to"
+    with scenarios {
+  options = each("--max-move 120", "--max-move 90", "--max-move 1440 --only breaks")
+  with_gym(past_fixed, () => {
+    expect run_command("suggest gym.json {options}") == CommandResult { stdout: past_fixed_advice }
+    expect run_command("suggest gym.json --max-move 89 --only breaks").exit_code == 1
+  })
+}
+
 // Once "Early" is capped, four or five in "Late" let the fan stop, and it starts again too late.
 // Six or more keep it running.
 const slow_sensor: Str = embed "../test/slow_sensor.json"

@@ -1,0 +1,13 @@
+{
+  "opens": "17:00", "closes": "21:00", "limit_ppm": 1500,
+  "rooms": [
+    {"name": "Studio", "volume_m3": 300}
+  ],
+  "doors": [
+    {"between": ["Studio", "outside"], "m3_per_hour": 900}
+  ],
+  "classes": [
+    {"name": "Spin", "room": "Studio", "start": "17:00", "minutes": 30, "people": 11, "effort": "hard"},
+    {"name": "HIIT", "room": "Studio", "start": "17:30", "minutes": 30, "people": 11, "effort": "hard", "fixed": true}
+  ]
+}
