@@ -1,12 +1,35 @@
 // Finds breaks between classes, by moving the ones that aren't fixed.
 import ./clock { Minute }
 import ./day { Schedule }
-import ./plan { Plan, Request, has_same_people, has_same_rooms, keeps_seats_and_rooms }
+import ./equations
+import ./plan {
+  Plan, Request, has_same_people, has_same_rooms, keeps_seats_and_rooms, may_be_offered,
+}
 import ./timetable { Class }
 import ./trades
 
 // Classes move by multiples of this many minutes.
 const grid = 5
+
+// No one class can move, by whole steps and within the rules, so that the day passes with everyone
+// in and the rest as it was booked.
+pub spec fn has_no_single_move(request: Request) -> Bool {
+  every at in 0..request.booked.classes.size {
+    every trial: Schedule {
+      if is_single_move(request, at, trial) { not equations.stays_within_limit(request.gym, trial) }
+    }
+  }
+}
+
+spec fn is_single_move(request: Request, at: Int, trial: Schedule) -> Bool {
+  trial.fan_starts == request.booked.fan_starts
+    and may_be_offered(request, trial.classes)
+    and every other, booked in request.booked.classes {
+      class = trial.classes[other]
+      class == (Class { ..booked, start: class.start })
+        and if other == at { (class.start - booked.start) % 5 == 0 } else { class == booked }
+    }
+}
 
 // Gives each class in turn the move that helps the air most, until no move helps.
 pub fn spread(request: Request, take draft: Schedule) -> Schedule {

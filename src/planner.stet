@@ -27,6 +27,11 @@ pub fn suggest(request: Request, remedies: [Remedy]) -> Plan? {
 
   claim if result is some(plan) and not remedies.has(:rooms) { is_in_booked_rooms(plan) }
 
+  // Nobody is turned away if moving one class would seat everyone.
+  claim if remedies.has(:breaks) and not breaks.has_no_single_move(request) {
+    seats_everyone(request, result)
+  }
+
   if request.gym.building.fans.any(fan => fan.clock_step is not none) {
     return for_clocks(request, remedies)
   }
@@ -231,6 +236,10 @@ fn rearranged(request: Request, draft: Schedule, remedies: [Remedy]) -> Plan? {
 
 spec fn is_in_booked_rooms(plan: Plan) -> Bool {
   has_same_rooms(plan.request.booked.classes, plan.schedule.classes)
+}
+
+spec fn seats_everyone(request: Request, found: Plan?) -> Bool {
+  found is some(plan) and seated(plan.schedule) >= seated(request.booked)
 }
 
 spec fn is_settled(plan: Plan) -> Bool {

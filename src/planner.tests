@@ -220,3 +220,47 @@ test "with clocks, any gym file gets the plan without them, widened, unless that
     expect schedule == wide
   }
 }
+
+// Returns the day with each one class at each other time that it may have.
+fn single_moves(request: Request) -> List<Schedule> {
+  var found = List<Schedule>()
+  for at, class in request.booked.classes {
+    for start in class.start % 5..request.gym.hours.closes by 5 {
+      var moved = request.booked
+      moved.classes[at].start = start
+      if start != class.start and request.allows(moved.classes) { found.push(moved) }
+    }
+  }
+
+  found
+}
+
+// Sets a limit at which only the best of those moves will do.
+fn check_best_move(take request: Request, without: Set<Remedy>) {
+  least_ppb = single_moves(request).map(moved => worst_ppb(request, moved)).min() else return
+  request.gym.limit_ppm = least_ppb / 1000 + 1
+  remedies = Remedy.all.filter(remedy => remedy is :breaks or not without.has(remedy))
+  expect suggest(request, remedies) is some(plan) and plan.places_lost() == 0
+}
+
+type Reach = Int where 0 <= it <= 150
+
+test "nobody is turned away if moving one class would seat everyone" (
+  sketch: Sketch,
+  bookings: [Booking; 3],
+  without: Set<Remedy>,
+) {
+  set_time_limit(120s)
+  request = Sketch { ..sketch, bookings: copy bookings[..] }.request()
+  check_best_move(Request { ..request, max_move: 120 }, without)
+}
+
+test "nor in any gym file, with instructors, other rooms and clocks" (
+  seed: u64,
+  max_move: Reach,
+  without: Set<Remedy>,
+) {
+  set_time_limit(120s)
+  (gym, booked) = loading.load(drawn_gyms.draw_clocked(seed))
+  check_best_move(Request { gym, booked, max_move }, without)
+}
