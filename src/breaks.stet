@@ -27,8 +27,45 @@ spec fn is_single_move(request: Request, at: Int, trial: Schedule) -> Bool {
     and every other, booked in request.booked.classes {
       class = trial.classes[other]
       class == (Class { ..booked, start: class.start })
-        and if other == at { (class.start - booked.start) % 5 == 0 } else { class == booked }
+        and if other == at {
+          class.start != booked.start and (class.start - booked.start) % 5 == 0
+        } else {
+          class == booked
+        }
     }
+}
+
+// Returns the shortest move of one class that seats everyone, whichever classes it goes past.
+pub fn single_move(request: Request) -> Plan? {
+  from request
+
+  claim if result is none { has_no_single_move(request) }
+  claim if result is some(plan) {
+    plan.request == request
+      and has_same_rooms(request.booked.classes, plan.schedule.classes)
+      and has_same_people(request.booked.classes, plan.schedule.classes)
+  }
+
+  for steps in 1..request.max_move / grid + 1 {
+    for at in 0..request.booked.classes.size {
+      for minutes in [steps * grid, -steps * grid] {
+        trial = moved_alone(request, request.booked, at, minutes) else continue
+        if day.passes(request.gym, trial) {
+          return Plan.of(request, trial) else panic("the manager's own starts are allowed")
+        }
+      }
+    }
+  }
+
+  none
+}
+
+// Puts a class this far from its booked time, if that's allowed with the others where they are.
+fn moved_alone(request: Request, schedule: Schedule, at: Size, minutes: Int) -> Schedule? {
+  start = try Minute.of(request.booked.classes[at].start + minutes)
+  var moved = schedule
+  moved.classes[at].start = start
+  if request.allows(moved.classes) { moved } else { none }
 }
 
 // Gives each class in turn the move that helps the air most, until no move helps.

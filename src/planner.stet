@@ -150,7 +150,9 @@ fn without_room_changes(request: Request, drafts: [Schedule], remedies: [Remedy]
   claim if result is some(plan) { is_finished(request, plan, false) }
 
   plans = drafts.filter_map(draft => complete(request, draft, remedies))
-  var plan = copy try plans.min_by(plan => plan.places_lost())
+  var best = copy plans.min_by(plan => plan.places_lost())
+  if remedies.has(:breaks) and loss(best) > 0 { best = better(best, breaks.single_move(request)) }
+  var plan = try best
   settle(edit plan, all_but_rooms(remedies))
   plan
 }
