@@ -1,4 +1,5 @@
 // Finds breaks between classes, by moving the ones that aren't fixed.
+import parallel
 import ./clock { Minute }
 import ./day { Schedule }
 import ./equations
@@ -93,6 +94,35 @@ pub fn spread(request: Request, take draft: Schedule) -> Schedule {
 
     if least == before { return draft }
   }
+}
+
+// Takes each class in turn past others, to the free time that helps the air most. `spread` has
+// tried the times that keep the order. One round is all that there's time for in a large club.
+pub fn reorder(request: Request, take draft: Schedule) -> Schedule {
+  claim has_same_rooms(old draft.classes, result.classes)
+
+  // Short moves come first, so that they win a tie.
+  moves = List
+    .filled_by(request.max_move / grid + 1, steps => steps * grid)
+    .flat_map(distance => [distance, -distance])
+  var least = day.excess(request.gym, draft)
+  for at, booked in request.booked.classes {
+    trials = moves
+      .filter(minutes => goes_past_another(draft.classes, at, booked.start + minutes))
+      .filter_map(minutes => moved_alone(request, draft, at, minutes))
+    excesses = parallel.map(trials, trial => day.excess(request.gym, trial))
+    best = excesses.find_min_by(excess => excess) else continue
+    if excesses[best] < least { (draft, least) = (copy trials[best], excesses[best]) }
+  }
+
+  draft
+}
+
+fn goes_past_another(classes: [Class], at: Size, start: Int) -> Bool {
+  class = classes[at]
+  classes.any(other => {
+    class.shares_with(other) and min(class.start, start) < other.start < max(class.start, start)
+  })
 }
 
 // Returns a timetable for each time at which a class could start, nearest first, with the classes

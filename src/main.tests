@@ -170,6 +170,19 @@ test "a class moves past a fixed one to seat everyone, and no further than it ne
   })
 }
 
+const two_studios: Str = embed "../test/breaks/two_studios.json"
+
+test "classes go past fixed ones where that takes two moves and a fan start" with scenarios {
+  // Each studio is as in past_fixed.json, but the loft has a fan in place of the door.
+  with_gym(two_studios, () => {
+    expect changes("--max-move 120") == [
+      `Run "Loft fan" in stage 1 from 17:40 until 19:00.`,
+      `Move "Spin" at 17:00 in "Studio" to 18:30, 90 minutes later.`,
+      `Move "Boxing" at 17:00 in "Loft" to 18:30, 90 minutes later.`,
+    ]
+  })
+}
+
 // Once "Early" is capped, four or five in "Late" let the fan stop, and it starts again too late.
 // Six or more keep it running.
 const slow_sensor: Str = embed "../test/slow_sensor.json"

@@ -151,10 +151,23 @@ fn without_room_changes(request: Request, drafts: [Schedule], remedies: [Remedy]
 
   plans = drafts.filter_map(draft => complete(request, draft, remedies))
   var best = copy plans.min_by(plan => plan.places_lost())
-  if remedies.has(:breaks) and loss(best) > 0 { best = better(best, breaks.single_move(request)) }
+  if remedies.has(:breaks) and loss(best) > 0 {
+    best = better(best, reordered(request, drafts[drafts.size - 1], remedies))
+  }
+
   var plan = try best
   settle(edit plan, all_but_rooms(remedies))
   plan
+}
+
+// Looks for a plan in which classes go past others. One move is best, if that seats everyone.
+fn reordered(request: Request, draft: Schedule, remedies: [Remedy]) -> Plan? {
+  from request
+
+  if breaks.single_move(request) is some(plan) { return plan }
+  schedule = breaks.reorder(request, draft)
+  if schedule == draft { return none }
+  complete(request, schedule, remedies)
 }
 
 // Each draft goes further than the last, and is only chosen if that saves places.
