@@ -301,6 +301,18 @@ test "suggest changes studios before it turns people away" with scenarios {
   })
 }
 
+test "a swap that would cancel a class isn't made, and one that leaves half still is"
+    with scenarios {
+  (name, command) = each(
+    ("cancelling_swap", "suggest gym.json"),
+    ("one_swap_of_two", "suggest gym.json --only rooms --only caps"),
+  )
+
+  with_gym(studio_file("{name}.json"), () => {
+    expect run_command(command) == CommandResult { stdout: studio_file("{name}.txt") }
+  })
+}
+
 test "a swap is saved with the booked rooms still listed, and reruns as promised" with scenarios {
   with_gym(studio_file("swap.json"), () => {
     advice = studio_file("swap.txt")
