@@ -196,6 +196,15 @@ pub spec fn has_same_people(was: [Class], now: [Class]) -> Bool {
   now.size == was.size and every at, class in now { class.people == was[at].people }
 }
 
+// Each class has half of its booking, or as many as it had before.
+pub spec fn keeps_halves(request: Request, was: Schedule, now: Schedule) -> Bool {
+  was.classes.size == request.booked.classes.size
+    and now.classes.size == was.classes.size
+    and every at, class in now.classes {
+      2 * class.people >= request.booked.classes[at].people or class.people >= was.classes[at].people
+    }
+}
+
 // What holds of every improvement but a room change.
 pub spec fn keeps_seats_and_rooms(was: Schedule, now: Schedule) -> Bool {
   seated(now) >= seated(was) and has_same_rooms(was.classes, now.classes)

@@ -5,7 +5,7 @@ import ./breaks
 import ./caps
 import ./day { Schedule }
 import ./fan_starts
-import ./plan { Plan, Request, has_same_rooms, seated }
+import ./plan { Plan, Request, has_same_rooms, keeps_halves, seated }
 import ./rooms
 import ./time_clocks
 import ./timetable { Class }
@@ -81,6 +81,7 @@ fn with_widened_room_changes(
     result is some(plan)
       and seated(plan.schedule) >= seated(before.schedule)
       and (is_in_booked_rooms(plan) or seated(plan.schedule) > seated(before.schedule))
+      and keeps_halves(request, before.schedule, plan.schedule)
   }
 
   claim if result is some(plan) { is_finished(request, plan, true) }
@@ -197,6 +198,7 @@ fn with_room_changes(
   claim if old in_place is some(before) {
     result is some(plan)
       and (plan.schedule == before.schedule or seated(plan.schedule) > seated(before.schedule))
+      and keeps_halves(request, before.schedule, plan.schedule)
   }
 
   claim if result is some(plan) {

@@ -1,4 +1,5 @@
 // These check plans against the ticket's words, on the gym file itself and with whole days.
+import random
 import ./drawn_gyms
 import ./gym_file { GymFile, Time }
 import ./loading
@@ -91,6 +92,13 @@ test "a plan keeps every rule, and leaves no room change that seats more or goes
   if planned(written, remedies + [:rooms]) is some(file) { check_plan(written, file) }
 }
 
+fn check_halves(written: GymFile, in_place: GymFile, file: GymFile) {
+  for at, class in file.classes {
+    half = (written.classes[at].people + 1) / 2
+    expect class.people >= min(half, in_place.classes[at].people)
+  }
+}
+
 test "rooms only change if that's allowed, and seats more or makes the only plan" (
   seed: u64,
   without: Set<Remedy>,
@@ -103,6 +111,7 @@ test "rooms only change if that's allowed, and seats more or makes the only plan
   expect in_place.classes.map(class => class.room) == written.classes.map(class => class.room)
   file = try planned(written, remedies + [:rooms])
   expect file == in_place or places(file) > places(in_place)
+  check_halves(written, in_place, file)
 }
 
 test "both of those hold once starts have been widened" (seed: u64, without: Set<Remedy>) {
@@ -121,6 +130,7 @@ test "both of those hold once starts have been widened" (seed: u64, without: Set
   some(before) = in_place else return
   has_changes = file.classes.map(class => class.room) != written.classes.map(class => class.room)
   expect places(file) >= places(before) + if has_changes { 1 } else { 0 }
+  check_halves(written, before, file)
 }
 
 // Two sealed rooms, where each hard person adds 270 ppm to the small one and 90 to the main one.
@@ -163,6 +173,36 @@ test "a swap is made if it costs one class less than it gains the other, and not
 
   written = two_studios([class_in("Small", 12, :hard), class_in("Main", people, :moderate)])
   expect outline(planned(written, [:rooms, :caps])) == expected
+}
+
+// Three studios that are booked for the same half hour, by more than they can hold. The class in
+// the loft is fixed, but breathes the air of whichever is next door.
+fn crowded(seed: u64) -> GymFile {
+  var rng = random.new(seed), file = two_studios([])
+  file.rooms.push(gym_file.Room { name: "Loft", volume_m3: 200, sensor_lag_seconds: none })
+  file.rooms[0].volume_m3 = 40 + rng.below(200)
+  file.classes = file.rooms.map(room => {
+    class_in(room.name, 4 + rng.below(20), Effort.all[1 + rng.below(4)])
+  })
+
+  file.classes[2].fixed = true
+  file.doors = [gym_file.Door { between: ("Small", "Loft"), m3_per_hour: rng.below(400) }]
+  if rng.below(2) == 0 {
+    file.fans = [gym_file.Fan { ..fan_in_main("North"), clock_step_minutes: 60 }]
+  }
+
+  file
+}
+
+test "room changes take no class below half, and no place from one that's below it" (
+  seeds: [u64; 4],
+) {
+  set_time_limit(120s)
+  for seed in seeds {
+    written = crowded(seed)
+    in_place = try planned(written, [:fans, :caps])
+    check_halves(written, in_place, try planned(written, [:fans, :rooms, :caps]))
+  }
 }
 
 test "a class that can't move into a gap pushes the one in its new room aside" {
