@@ -29,6 +29,8 @@
     marks.
 15. A warning names all the turnouts that fail for its class, and no others.
 16. Where breaks are allowed, nobody is turned away if moving one class would seat everyone.
+17. Allowing room changes never takes a class below half its booking, rounded up, or takes a place
+    from one that's below half without them.
 
 ## Other rules
 - The limit applies to the air itself, and not to what a sensor reads, in every room, at every moment

@@ -11,28 +11,48 @@ pub fn cut_until_passing(request: Request, take draft: Schedule) -> Plan {
   claim result.request == request
   claim has_same_rooms(old draft.classes, result.schedule.classes)
 
-  gym = request.gym
+  cut = cut_no_lower(request.gym, draft, no_floors(request)) else panic("an empty gym passes")
+  Plan.of(request, cut) else panic("a draft's timetable is one that's allowed")
+}
+
+// A class's floor is the fewest people that it may be cut to.
+pub fn no_floors(request: Request) -> List<People> { List.filled(request.booked.classes.size, 0) }
+
+// Cuts in the same way, and returns none if the day still fails with every class at its floor.
+pub fn cut_no_lower(gym: Gym, take draft: Schedule, floors: [People]) -> Schedule? {
+  claim if result is some(cut) { has_same_rooms(old draft.classes, cut.classes) }
+
   loop {
     outcome = day.run(gym, draft)
-    if outcome.is_within(gym.limit_ppm) {
-      return Plan.of(request, draft) else panic("a draft's timetable is one that's allowed")
-    }
+    if outcome.is_within(gym.limit_ppm) { return draft }
 
     // The worst air is always in a room with people in it, since mixing only evens air out. Of two
     // classes with the same peak, the later may just have inherited it.
-    ranks = draft.classes.map(class => {
-      peak = if class.people == 0 { 0 } else { report.peak_ppm(report.during(gym, outcome, class)) }
-      (peak, -class.start)
-    })
-
-    worst = ranks.find_max_by(rank => rank) else panic("an empty gym passes")
-    (peak, _) = ranks[worst]
+    peaks = draft.classes.map(class => report.peak_ppm(report.during(gym, outcome, class)))
+    worst = try List
+      .filled_by(peaks.size, at => at)
+      .filter(at => draft.classes[at].people > floors[at])
+      .max_by(at => (peaks[at], -draft.classes[at].start))
+    peak = peaks[worst]
     people = draft.classes[worst].people
 
     // Other classes may share the blame, so cut half of what would be needed if none did.
-    share = people * (peak - gym.limit_ppm) / (peak - gym.outdoor_ppm)
-    draft.classes[worst].people -= max(share / 2, 1)
+    over = peak - gym.limit_ppm
+    share = if over > 0 { people * over / (peak - gym.outdoor_ppm) } else { 0 }
+    draft.classes[worst].people = max(people - max(share / 2, 1), floors[worst])
   }
+}
+
+// Returns false if going from `was` to `now` would make the air worse than the limit, or worse
+// still, even with every class at its floor.
+pub fn spares_floors(gym: Gym, was: Schedule, now: Schedule, floors: [People]) -> Bool {
+  excess = day.excess(gym, with_all(now, floors))
+  excess == 0 or excess <= day.excess(gym, with_all(was, floors))
+}
+
+pub fn with_all(take schedule: Schedule, people: [People]) -> Schedule {
+  for at, count in people { schedule.classes[at].people = count }
+  schedule
 }
 
 // Estimates the places that caps would cost, in millionths, by cutting each class in proportion to

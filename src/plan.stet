@@ -201,7 +201,8 @@ pub spec fn keeps_halves(request: Request, was: Schedule, now: Schedule) -> Bool
   was.classes.size == request.booked.classes.size
     and now.classes.size == was.classes.size
     and every at, class in now.classes {
-      2 * class.people >= request.booked.classes[at].people or class.people >= was.classes[at].people
+      2 * class.people >= request.booked.classes[at].people
+        or class.people >= was.classes[at].people
     }
 }
 

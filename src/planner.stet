@@ -8,7 +8,7 @@ import ./fan_starts
 import ./plan { Plan, Request, has_same_rooms, keeps_halves, seated }
 import ./rooms
 import ./time_clocks
-import ./timetable { Class }
+import ./timetable { Class, People }
 import ./trades
 
 pub type Remedy = fans | breaks | rooms | caps
@@ -120,14 +120,35 @@ fn widened(request: Request, exact: Plan?, remedies: [Remedy]) -> Plan? {
   plan
 }
 
-// A plan has to seat as many as the one without room changes, and more if it has any.
+// A plan has to seat as many as the one without room changes, and more if it has any. No class may
+// fall below its floor for that.
 fn is_worth_it(plan: Plan, in_place: Plan?) -> Bool {
+  if in_place is some(before) and not keeps_floors(plan, before) { return false }
   booked_rooms = plan.request.booked.classes.map(class => class.room)
   if plan.schedule.classes.map(class => class.room) == booked_rooms {
     return plan.places_lost() <= loss(in_place)
   }
 
   plan.places_lost() < loss(in_place)
+}
+
+// The fewest that room changes may leave in each class: half of its booking, or what it has without
+// them if that's less.
+fn floors_of(in_place: Plan) -> List<People> {
+  List.filled_by(in_place.schedule.classes.size, at => {
+    min(
+      in_place.request.booked.classes[at].people.ceil_div(2),
+      in_place.schedule.classes[at].people,
+    )
+  })
+}
+
+fn keeps_floors(plan: Plan, in_place: Plan) -> Bool {
+  for at, floor in floors_of(in_place) {
+    if plan.schedule.classes[at].people < floor { return false }
+  }
+
+  true
 }
 
 // Any plan is better than none.
@@ -213,13 +234,20 @@ fn with_room_changes(
 
   // The breaks that suit the booked rooms can get in the way of a swap, so the draft before the
   // last is tried too. It loses a tie.
-  tries =
-    parallel.map(drafts.last_items(2).reversed(), draft => rearranged(request, draft, remedies))
-  plans = tries.filter_map(plan => plan)
-  if plans.min_by(plan => plan.places_lost()) is some(found) and found.places_lost() < to_beat {
-    var plan = found
-    settle(edit plan, remedies)
-    return plan
+  no_floors = caps.no_floors(request)
+  arranged = drafts.last_items(2)
+    .reversed()
+    .filter_map(draft => rooms.arrange(request, draft, no_floors, remedies))
+  if best_of(request, arranged, no_floors, to_beat, remedies) is some(boldest) {
+    some(before) = in_place else return boldest
+    if keeps_floors(boldest, before) { return boldest }
+
+    // Floors can block a change that only pays off with the next, so they come second.
+    within = arranged_within_floors(before, drafts, remedies)
+    if best_of(request, within, floors_of(before), to_beat, remedies) is some(plan)
+        and keeps_floors(plan, before) {
+      return plan
+    }
   }
 
   var plan = try in_place
@@ -229,23 +257,59 @@ fn with_room_changes(
   plan
 }
 
-// Returns none if no room change looks helpful, or if they aren't enough without caps.
-fn rearranged(request: Request, draft: Schedule, remedies: [Remedy]) -> Plan? {
+// A move that makes a change fit can press on a class that's at its floor, so the draft before the
+// last gets only plain changes. And the floors may be out of reach with any draft's fans and
+// breaks, but not with those of `in_place`.
+fn arranged_within_floors(
+  in_place: Plan,
+  drafts: [Schedule],
+  remedies: [Remedy],
+) -> List<Schedule> {
+  request = in_place.request
+  floors = floors_of(in_place)
+  full = caps.with_all(in_place.schedule, request.booked.classes.map(class => class.people))
+  [
+    rooms.arrange(request, drafts[drafts.size - 1], floors, remedies),
+    rooms.arrange(request, drafts.last_items(2)[0], floors, [:rooms]),
+    rooms.arrange(request, full, floors, remedies),
+  ].filter_map(arranged => arranged)
+}
+
+// Finishes the plan that loses the fewest places, if that's under `to_beat`. The first wins a tie.
+fn best_of(
+  request: Request,
+  arranged: [Schedule],
+  floors: [People],
+  to_beat: Int,
+  remedies: [Remedy],
+) -> Plan? {
+  from request
+  proved require remedies.has(:rooms)
+
+  claim if result is some(plan) {
+    is_finished(request, plan, true) and seated(request.booked) - seated(plan.schedule) < to_beat
+  }
+
+  tries = parallel.map(arranged, draft => rearranged(request, draft, floors, remedies))
+  plans = tries.filter_map(plan => plan)
+  var plan = copy try plans.min_by(plan => plan.places_lost())
+  if plan.places_lost() >= to_beat { return none }
+  settle(edit plan, remedies)
+  plan
+}
+
+// Returns none if the room changes aren't enough with the caps that are allowed.
+fn rearranged(request: Request, arranged: Schedule, floors: [People], remedies: [Remedy]) -> Plan? {
   from request
 
   claim if result is some(plan) { plan.request == request }
 
-  arranged = rooms.arrange(request, draft, remedies)
-  if arranged == draft { return none }
-
   // The new rooms may call for other fans and breaks.
   retuned = try drafts_for(request, arranged.classes, remedies).last()
-  chosen = if caps.likely_loss(request.gym, retuned) < caps.likely_loss(request.gym, arranged) {
-    retuned
-  } else {
-    arranged
-  }
-
+  is_better = caps.likely_loss(request.gym, retuned) < caps.likely_loss(request.gym, arranged)
+    and caps.spares_floors(request.gym, arranged, retuned, floors)
+  var chosen = if is_better { retuned } else { arranged }
+  if remedies.has(:caps) { chosen = try caps.cut_no_lower(request.gym, chosen, floors) }
   var plan = try complete(request, chosen, remedies)
   while rooms.seat_more(edit plan, remedies) {}
   plan

@@ -8,7 +8,7 @@ import ./fan_starts
 import ./fans { Run }
 import ./plan { Plan, Request, has_same_people, may_be_offered, seated }
 import ./planner { Remedy }
-import ./timetable { Class }
+import ./timetable { Class, People }
 import ./trades
 
 // Classes and rooms go by their positions.
@@ -221,35 +221,48 @@ fn fitted(request: Request, classes: [Class], change: Change) -> List<List<Class
 }
 
 // Makes the changes that are likely to save the most places, with every class full, until none
-// helps. Unlike `seat_more`, this can cost one class a few places to save more in another.
-pub fn arrange(request: Request, take draft: Schedule, remedies: [Remedy]) -> Schedule {
-  var least = caps.likely_loss(request.gym, draft)
+// helps. Unlike `seat_more`, this can cost one class places to save more in another, so it leaves
+// out a change that would take any class below its floor. Returns none if it made no change.
+pub fn arrange(
+  request: Request,
+  first: Schedule,
+  floors: [People],
+  remedies: [Remedy],
+) -> Schedule? {
+  var draft = first, least = caps.likely_loss(request.gym, first)
   while least > 0 {
     all = changes(request, draft.classes)
-    losses =
-      parallel.map(all, change => best_version(request, draft, change, remedies)?.0 else least)
+    losses = parallel.map(all, change => {
+      best_version(request, draft, change, least, floors, remedies)?.0 else least
+    })
+
     helpful = List.filled_by(all.size, at => at).filter(at => losses[at] < least)
     if helpful.is_empty() { break }
 
     // Several classes may want one room, so the best changes go first, and each is tried afresh.
     for at in helpful.sorted_by(at => losses[at]) {
-      (loss, version) = best_version(request, draft, all[at], remedies) else continue
-      if loss < least { (draft, least) = (version, loss) }
+      (loss, version) = best_version(request, draft, all[at], least, floors, remedies) else continue
+      (draft, least) = (version, loss)
     }
   }
 
-  draft
+  if draft == first { none } else { draft }
 }
 
 fn best_version(
   request: Request,
   draft: Schedule,
   change: Change,
+  to_beat: Int,
+  floors: [People],
   remedies: [Remedy],
 ) -> (Int, Schedule)? {
   versions(request, draft, change, remedies)
     .map(version => (caps.likely_loss(request.gym, version), version))
-    .min_by(((loss, _)) => loss)
+    .sorted_by(((loss, _)) => loss)
+    .first_where(((loss, version)) => {
+      loss < to_beat and caps.spares_floors(request.gym, draft, version, floors)
+    })
 }
 
 // Makes the changes that let more people into capped classes, and returns true if there were any.

@@ -167,12 +167,25 @@ fn outline(file: GymFile?) -> Text {
 
 test "a swap is made if it costs one class less than it gains the other, and not for a tie" {
   (people, expected) = each(
-    (13, "12 at 10:30 in Main, 6 at 10:30 in Small"),
-    (14, "4 at 10:30 in Small, 14 at 10:30 in Main"),
+    (11, "11 at 10:30 in Main, 6 at 10:30 in Small"),
+    (10, "4 at 10:30 in Small, 12 at 10:30 in Main"),
   )
 
-  written = two_studios([class_in("Small", 12, :hard), class_in("Main", people, :moderate)])
+  written = two_studios([class_in("Small", people, :hard), class_in("Main", 12, :moderate)])
   expect outline(planned(written, [:rooms, :caps])) == expected
+}
+
+test "half of an odd booking is rounded up" {
+  written = two_studios([class_in("Small", 12, :hard), class_in("Main", 13, :moderate)])
+  expect outline(planned(written, [:rooms, :caps])) == "4 at 10:30 in Small, 13 at 10:30 in Main"
+}
+
+test "a class that's moved gives way to one that isn't, so that it keeps half" {
+  // The main room has air for 12 hard people in all, and the small one for 4.
+  early = gym_file.Class { ..class_in("Small", 12, :hard), start: Time { minute: 600 } }
+  late = gym_file.Class { ..class_in("Main", 5, :hard), fixed: true }
+  expect outline(planned(two_studios([early, late]), [:rooms, :caps]))
+    == "9 at 10:00 in Main, 3 at 10:30 in Main"
 }
 
 // Three studios that are booked for the same half hour, by more than they can hold. The class in
