@@ -77,19 +77,13 @@ pub fn spread(request: Request, take draft: Schedule) -> Schedule {
   loop {
     before = least
     for at in 0..draft.classes.size {
-      classes = copy draft.classes
-
-      // Short moves come first, so that they win a tie.
-      for distance in grid..=2 * request.max_move by grid {
-        for minutes in [distance, -distance] {
-          if least == 0 { return draft }
-          moved = pushed(request, classes, at, minutes, minutes.sign()) else continue
-          if not request.allows(moved) { continue }
-          trial = Schedule { classes: moved, fan_starts: copy draft.fan_starts }
-          excess = day.excess(request.gym, trial)
-          if excess < least { (draft, least) = (trial, excess) }
-        }
-      }
+      if least == 0 { return draft }
+      timetables = moves_up_to(2 * request.max_move)
+        .filter_map(minutes => pushed(request, draft.classes, at, minutes, minutes.sign()))
+        .filter(moved => request.allows(moved))
+      trials = timetables.map(classes => Schedule { classes, fan_starts: copy draft.fan_starts })
+      (best, excess) = freshest(request, trials) else continue
+      if excess < least { (draft, least) = (copy trials[best], excess) }
     }
 
     if least == before { return draft }
@@ -101,21 +95,28 @@ pub fn spread(request: Request, take draft: Schedule) -> Schedule {
 pub fn reorder(request: Request, take draft: Schedule) -> Schedule {
   claim has_same_rooms(old draft.classes, result.classes)
 
-  // Short moves come first, so that they win a tie.
-  moves = List
-    .filled_by(request.max_move / grid + 1, steps => steps * grid)
-    .flat_map(distance => [distance, -distance])
   var least = day.excess(request.gym, draft)
   for at, booked in request.booked.classes {
-    trials = moves
+    trials = moves_up_to(request.max_move)
       .filter(minutes => goes_past_another(draft.classes, at, booked.start + minutes))
       .filter_map(minutes => moved_alone(request, draft, at, minutes))
-    excesses = parallel.map(trials, trial => day.excess(request.gym, trial))
-    best = excesses.find_min_by(excess => excess) else continue
-    if excesses[best] < least { (draft, least) = (copy trials[best], excesses[best]) }
+    (best, excess) = freshest(request, trials) else continue
+    if excess < least { (draft, least) = (copy trials[best], excess) }
   }
 
   draft
+}
+
+// Short moves come first, so that they win a tie.
+fn moves_up_to(minutes: Int) -> List<Int> {
+  List.filled_by(minutes / grid, at => (at + 1) * grid).flat_map(distance => [distance, -distance])
+}
+
+// Returns the position of the first trial with the least excess, and that excess.
+fn freshest(request: Request, trials: [Schedule]) -> (Size, i128)? {
+  excesses = parallel.map(trials, trial => day.excess(request.gym, trial))
+  best = try excesses.find_min_by(excess => excess)
+  (best, excesses[best])
 }
 
 fn goes_past_another(classes: [Class], at: Size, start: Int) -> Bool {
