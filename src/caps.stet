@@ -43,13 +43,6 @@ pub fn cut_no_lower(gym: Gym, take draft: Schedule, floors: [People]) -> Schedul
   }
 }
 
-// Returns false if going from `was` to `now` would make the air worse than the limit, or worse
-// still, even with every class at its floor.
-pub fn spares_floors(gym: Gym, was: Schedule, now: Schedule, floors: [People]) -> Bool {
-  excess = day.excess(gym, with_all(now, floors))
-  excess == 0 or excess <= day.excess(gym, with_all(was, floors))
-}
-
 pub fn with_all(take schedule: Schedule, people: [People]) -> Schedule {
   for at, count in people { schedule.classes[at].people = count }
   schedule

@@ -124,8 +124,7 @@ fn widened(request: Request, exact: Plan?, remedies: [Remedy]) -> Plan? {
 // fall below its floor for that.
 fn is_worth_it(plan: Plan, in_place: Plan?) -> Bool {
   if in_place is some(before) and not keeps_floors(plan, before) { return false }
-  booked_rooms = plan.request.booked.classes.map(class => class.room)
-  if plan.schedule.classes.map(class => class.room) == booked_rooms {
+  if not has_room_changes(plan.request, plan.schedule) {
     return plan.places_lost() <= loss(in_place)
   }
 
@@ -235,15 +234,14 @@ fn with_room_changes(
   // The breaks that suit the booked rooms can get in the way of a swap, so the draft before the
   // last is tried too. It loses a tie.
   no_floors = caps.no_floors(request)
-  arranged = drafts.last_items(2)
-    .reversed()
-    .filter_map(draft => rooms.arrange(request, draft, no_floors, remedies))
+  arranged =
+    drafts.last_items(2).reversed().map(draft => rooms.arrange(request, draft, no_floors, remedies))
   if best_of(request, arranged, no_floors, to_beat, remedies) is some(boldest) {
     some(before) = in_place else return boldest
     if keeps_floors(boldest, before) { return boldest }
 
     // Floors can block a change that only pays off with the next, so they come second.
-    within = arranged_within_floors(before, drafts, remedies)
+    within = arranged_within_floors(before, boldest.schedule, drafts, remedies)
     if best_of(request, within, floors_of(before), to_beat, remedies) is some(plan)
         and keeps_floors(plan, before) {
       return plan
@@ -257,22 +255,23 @@ fn with_room_changes(
   plan
 }
 
-// A move that makes a change fit can press on a class that's at its floor, so the draft before the
-// last gets only plain changes. And the floors may be out of reach with any draft's fans and
-// breaks, but not with those of `in_place`.
+// Mending `boldest` keeps those of its changes that do no harm. The floors may be out of reach with
+// its fans and breaks, but not with those of `in_place`. And a move that makes a change fit can
+// press on a class that's at its floor, so the draft before the last gets only plain changes.
 fn arranged_within_floors(
   in_place: Plan,
+  boldest: Schedule,
   drafts: [Schedule],
   remedies: [Remedy],
 ) -> List<Schedule> {
   request = in_place.request
   floors = floors_of(in_place)
-  full = caps.with_all(in_place.schedule, request.booked.classes.map(class => class.people))
+  full = request.booked.classes.map(class => class.people)
   [
-    rooms.arrange(request, drafts[drafts.size - 1], floors, remedies),
+    rooms.arrange(request, caps.with_all(boldest, full), floors, remedies),
+    rooms.arrange(request, caps.with_all(in_place.schedule, full), floors, remedies),
     rooms.arrange(request, drafts.last_items(2)[0], floors, [:rooms]),
-    rooms.arrange(request, full, floors, remedies),
-  ].filter_map(arranged => arranged)
+  ]
 }
 
 // Finishes the plan that loses the fewest places, if that's under `to_beat`. The first wins a tie.
@@ -298,21 +297,26 @@ fn best_of(
   plan
 }
 
-// Returns none if the room changes aren't enough with the caps that are allowed.
+// Returns none if there's no room change, or if they aren't enough with the caps that are allowed.
 fn rearranged(request: Request, arranged: Schedule, floors: [People], remedies: [Remedy]) -> Plan? {
   from request
 
   claim if result is some(plan) { plan.request == request }
 
+  if not has_room_changes(request, arranged) { return none }
+
   // The new rooms may call for other fans and breaks.
   retuned = try drafts_for(request, arranged.classes, remedies).last()
-  is_better = caps.likely_loss(request.gym, retuned) < caps.likely_loss(request.gym, arranged)
-    and caps.spares_floors(request.gym, arranged, retuned, floors)
+  is_better = rooms.cost_of(request, retuned, floors) < rooms.cost_of(request, arranged, floors)
   var chosen = if is_better { retuned } else { arranged }
   if remedies.has(:caps) { chosen = try caps.cut_no_lower(request.gym, chosen, floors) }
   var plan = try complete(request, chosen, remedies)
   while rooms.seat_more(edit plan, remedies) {}
   plan
+}
+
+fn has_room_changes(request: Request, schedule: Schedule) -> Bool {
+  schedule.classes.map(class => class.room) != request.booked.classes.map(class => class.room)
 }
 
 spec fn is_in_booked_rooms(plan: Plan) -> Bool {

@@ -220,49 +220,70 @@ fn fitted(request: Request, classes: [Class], change: Change) -> List<List<Class
   }
 }
 
-// Makes the changes that are likely to save the most places, with every class full, until none
-// helps. Unlike `seat_more`, this can cost one class places to save more in another, so it leaves
-// out a change that would take any class below its floor. Returns none if it made no change.
+// How far a day is over the limit with every class at its floor, and then the places that it's
+// likely to lose.
+pub data Cost { floor_excess: i128, loss: Int }
+
+pub Cost is Ordered
+
+pub fn cost_of(request: Request, schedule: Schedule, floors: [People]) -> Cost {
+  Cost {
+    floor_excess: floor_excess(request, schedule, floors),
+    loss: caps.likely_loss(request.gym, schedule),
+  }
+}
+
+fn floor_excess(request: Request, schedule: Schedule, floors: [People]) -> i128 {
+  day.excess(request.gym, caps.with_all(schedule, floors))
+}
+
+// Makes the changes that lower the cost most, with every class full, until none helps. Unlike
+// `seat_more`, this can cost one class a few places to save more in another.
 pub fn arrange(
   request: Request,
-  first: Schedule,
+  take draft: Schedule,
   floors: [People],
   remedies: [Remedy],
-) -> Schedule? {
-  var draft = first, least = caps.likely_loss(request.gym, first)
-  while least > 0 {
+) -> Schedule {
+  var least = cost_of(request, draft, floors)
+  while least.loss > 0 {
     all = changes(request, draft.classes)
-    losses = parallel.map(all, change => {
-      best_version(request, draft, change, least, floors, remedies)?.0 else least
+    costs = parallel.map(all, change => {
+      better_version(request, draft, change, least, floors, remedies)?.0 else least
     })
 
-    helpful = List.filled_by(all.size, at => at).filter(at => losses[at] < least)
+    helpful = List.filled_by(all.size, at => at).filter(at => costs[at] < least)
     if helpful.is_empty() { break }
 
     // Several classes may want one room, so the best changes go first, and each is tried afresh.
-    for at in helpful.sorted_by(at => losses[at]) {
-      (loss, version) = best_version(request, draft, all[at], least, floors, remedies) else continue
-      (draft, least) = (version, loss)
+    for at in helpful.sorted_by(at => costs[at]) {
+      (cost, version) =
+        better_version(request, draft, all[at], least, floors, remedies) else continue
+      (draft, least) = (version, cost)
     }
   }
 
-  if draft == first { none } else { draft }
+  draft
 }
 
-fn best_version(
+// Returns the version that costs the least, if that's under `to_beat`.
+fn better_version(
   request: Request,
   draft: Schedule,
   change: Change,
-  to_beat: Int,
+  to_beat: Cost,
   floors: [People],
   remedies: [Remedy],
-) -> (Int, Schedule)? {
-  versions(request, draft, change, remedies)
-    .map(version => (caps.likely_loss(request.gym, version), version))
-    .sorted_by(((loss, _)) => loss)
-    .first_where(((loss, version)) => {
-      loss < to_beat and caps.spares_floors(request.gym, draft, version, floors)
-    })
+) -> (Cost, Schedule)? {
+  var least = to_beat, best: (Cost, Schedule)? = none
+  for version in versions(request, draft, change, remedies) {
+    loss = caps.likely_loss(request.gym, version)
+    if least.floor_excess == 0 and loss >= least.loss { continue }
+    cost = Cost { floor_excess: floor_excess(request, version, floors), loss }
+    if cost < least { (least, best) = (cost, some((cost, version))) }
+  }
+
+  best
 }
 
 // Makes the changes that let more people into capped classes, and returns true if there were any.

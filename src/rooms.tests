@@ -188,6 +188,18 @@ test "a class that's moved gives way to one that isn't, so that it keeps half" {
     == "9 at 10:00 in Main, 3 at 10:30 in Main"
 }
 
+test "classes still go round three rooms when a swap elsewhere has to be dropped" {
+  // On the way round, the second class shares a room with the first, and would be under half.
+  written = gym_file.parse(three_go_round)
+  var without_swap = copy written
+  for edit class in without_swap.classes[4..] { class.other_rooms = none }
+  file = try planned(written, [:fans, :rooms, :caps])
+  expect outline(file) == outline(planned(without_swap, [:fans, :rooms, :caps]))
+  expect places(file) > places(try planned(written, [:fans, :caps]))
+}
+
+const three_go_round: Str = embed "../test/studios/three_go_round.json"
+
 // Three studios that are booked for the same half hour, by more than they can hold. The class in
 // the loft is fixed, but breathes the air of whichever is next door.
 fn crowded(seed: u64) -> GymFile {
