@@ -170,7 +170,8 @@ fn without_room_changes(request: Request, drafts: [Schedule], remedies: [Remedy]
   claim if remedies.has(:caps) { result is not none }
   claim if result is some(plan) { is_finished(request, plan, false) }
 
-  plans = drafts.filter_map(draft => complete(request, draft, remedies))
+  tries = parallel.map(drafts, draft => complete(request, draft, remedies))
+  plans = tries.filter_map(plan => plan)
   var best = copy plans.min_by(plan => plan.places_lost())
   if remedies.has(:breaks) and loss(best) > 0 {
     best = better(best, reordered(request, drafts[drafts.size - 1], remedies))
@@ -234,15 +235,15 @@ fn with_room_changes(
   // The breaks that suit the booked rooms can get in the way of a swap, so the draft before the
   // last is tried too. It loses a tie.
   no_floors = caps.no_floors(request)
-  arranged =
-    drafts.last_items(2).reversed().map(draft => rooms.arrange(request, draft, no_floors, remedies))
+  arranged = drafts.last_items(2).reversed().filter_map(draft => {
+    schedule = rooms.arrange(request, draft, no_floors, remedies)
+    if schedule == draft { none } else { schedule }
+  })
+
   if best_of(request, arranged, no_floors, to_beat, remedies) is some(boldest) {
     some(before) = in_place else return boldest
     if keeps_floors(boldest, before) { return boldest }
-
-    // Floors can block a change that only pays off with the next, so they come second.
-    within = arranged_within_floors(before, boldest.schedule, drafts, remedies)
-    if best_of(request, within, floors_of(before), to_beat, remedies) is some(plan)
+    if mended(request, boldest, before, drafts, remedies) is some(plan)
         and keeps_floors(plan, before) {
       return plan
     }
@@ -255,23 +256,30 @@ fn with_room_changes(
   plan
 }
 
-// Mending `boldest` keeps those of its changes that do no harm. The floors may be out of reach with
-// its fans and breaks, but not with those of `in_place`. And a move that makes a change fit can
-// press on a class that's at its floor, so the draft before the last gets only plain changes.
-fn arranged_within_floors(
+// Searches again, with floors, after `boldest` took a class below its own. Beginning with that plan
+// keeps those of its changes that do no harm. But a move that made one fit can press on a class
+// that's at its floor, so plain changes are tried afresh too.
+fn mended(
+  request: Request,
+  boldest: Plan,
   in_place: Plan,
-  boldest: Schedule,
   drafts: [Schedule],
   remedies: [Remedy],
-) -> List<Schedule> {
-  request = in_place.request
+) -> Plan? {
+  from request
+  proved require remedies.has(:rooms) and in_place.request == request
+
+  claim if result is some(plan) {
+    is_finished(request, plan, true) and seated(plan.schedule) > seated(in_place.schedule)
+  }
+
   floors = floors_of(in_place)
-  full = request.booked.classes.map(class => class.people)
-  [
-    rooms.arrange(request, caps.with_all(boldest, full), floors, remedies),
-    rooms.arrange(request, caps.with_all(in_place.schedule, full), floors, remedies),
+  full = caps.with_all(boldest.schedule, request.booked.classes.map(class => class.people))
+  arranged = [
+    rooms.arrange(request, full, floors, remedies),
     rooms.arrange(request, drafts.last_items(2)[0], floors, [:rooms]),
-  ]
+  ].filter(schedule => has_room_changes(request, schedule))
+  best_of(request, arranged, floors, in_place.places_lost(), remedies)
 }
 
 // Finishes the plan that loses the fewest places, if that's under `to_beat`. The first wins a tie.
@@ -297,13 +305,11 @@ fn best_of(
   plan
 }
 
-// Returns none if there's no room change, or if they aren't enough with the caps that are allowed.
+// Returns none if the room changes aren't enough with the caps that are allowed.
 fn rearranged(request: Request, arranged: Schedule, floors: [People], remedies: [Remedy]) -> Plan? {
   from request
 
   claim if result is some(plan) { plan.request == request }
-
-  if not has_room_changes(request, arranged) { return none }
 
   // The new rooms may call for other fans and breaks.
   retuned = try drafts_for(request, arranged.classes, remedies).last()
