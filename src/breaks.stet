@@ -6,6 +6,7 @@ import ./equations
 import ./plan {
   Plan, Request, has_same_people, has_same_rooms, keeps_seats_and_rooms, may_be_offered,
 }
+import ./time_clocks
 import ./timetable { Class }
 import ./trades
 
@@ -16,24 +17,41 @@ const grid = 5
 // in and the rest as it was booked.
 pub spec fn has_no_single_move(request: Request) -> Bool {
   every at in 0..request.booked.classes.size {
-    every trial: Schedule {
-      if is_single_move(request, at, trial) { not equations.stays_within_limit(request.gym, trial) }
+    every steps: Int {
+      if steps != 0 { fails_if_moved(request, at, 5 * steps) }
     }
   }
 }
 
-spec fn is_single_move(request: Request, at: Int, trial: Schedule) -> Bool {
-  trial.fan_starts == request.booked.fan_starts
-    and may_be_offered(request, trial.classes)
-    and every other, booked in request.booked.classes {
-      class = trial.classes[other]
-      class == (Class { ..booked, start: class.start })
-        and if other == at {
-          class.start != booked.start and (class.start - booked.start) % 5 == 0
-        } else {
-          class == booked
-        }
+spec fn fails_if_moved(request: Request, at: Int, minutes: Int) -> Bool {
+  every trial: Schedule {
+    if is_moved(request.booked, trial, at, minutes) and may_be_offered(request, trial.classes) {
+      not equations.stays_within_limit(request.gym, trial)
     }
+  }
+}
+
+spec fn is_moved(was: Schedule, now: Schedule, at: Int, minutes: Int) -> Bool {
+  now.fan_starts == was.fan_starts
+    and now.classes.size == was.classes.size
+    and every other, class in now.classes {
+      class == (Class { ..was.classes[other], start: class.start })
+        and class.start == was.classes[other].start + if other == at { minutes } else { 0 }
+    }
+}
+
+pub proof fn clocks_change_no_move(request: Request, unclocked: Request) {
+  require unclocked.booked == request.booked and unclocked.max_move == request.max_move
+  require time_clocks.is_without_clocks(request.gym, unclocked.gym)
+
+  claim if has_no_single_move(unclocked) { has_no_single_move(request) }
+
+  prove every trial: Schedule {
+    equations.stays_within_limit(unclocked.gym, trial)
+      == equations.stays_within_limit(request.gym, trial)
+  } by {
+    time_clocks.passes_alike(request.gym, unclocked.gym, trial)
+  }
 }
 
 // Returns the shortest move of one class that seats everyone, whichever classes it goes past.
@@ -48,17 +66,36 @@ pub fn single_move(request: Request) -> Plan? {
   }
 
   for steps in 1..request.max_move / grid + 1 {
-    for at in 0..request.booked.classes.size {
-      for minutes in [steps * grid, -steps * grid] {
-        trial = moved_alone(request, request.booked, at, minutes) else continue
-        if day.passes(request.gym, trial) {
-          return Plan.of(request, trial) else panic("the manager's own starts are allowed")
-        }
+    invariant every at in 0..request.booked.classes.size {
+      every tried: Int {
+        if 0 < tried.abs() < steps { fails_if_moved(request, at, 5 * tried) }
       }
+    }
+
+    for at in 0..request.booked.classes.size {
+      invariant every tried in 0..at {
+        fails_if_moved(request, tried, 5 * steps) and fails_if_moved(request, tried, -5 * steps)
+      }
+
+      if passing_move(request, at, steps * grid) is some(plan) { return plan }
+      if passing_move(request, at, -steps * grid) is some(plan) { return plan }
     }
   }
 
   none
+}
+
+fn passing_move(request: Request, at: Size, minutes: Int) -> Plan? {
+  from request
+
+  claim if result is none { fails_if_moved(request, at, minutes) }
+  claim if result is some(plan) {
+    plan.request == request and is_moved(request.booked, plan.schedule, at, minutes)
+  }
+
+  trial = try moved_alone(request, request.booked, at, minutes)
+  if not day.passes(request.gym, trial) { return none }
+  Plan.of(request, trial) else panic("the manager's own starts are allowed")
 }
 
 // Puts a class this far from its booked time, if that's allowed with the others where they are.
@@ -195,7 +232,7 @@ pub fn undo_moves(edit plan: Plan) -> Bool {
 
   claim trades.has_no_trade_left(plan)
   claim plan.request == (old plan).request
-  claim keeps_seats_and_rooms((old plan).schedule, plan.schedule)
+  claim keeps_seats_and_rooms(plan.request, (old plan).schedule, plan.schedule)
   claim result or plan.schedule == (old plan).schedule
 
   var has_changed = false

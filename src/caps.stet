@@ -88,7 +88,7 @@ spec fn is_full(plan: Plan, at: Int) -> Bool {
 // Offers the capped classes more places, and returns true if any could take them.
 pub fn restore_places(edit plan: Plan) -> Bool {
   claim plan.request == (old plan).request
-  claim keeps_seats_and_rooms((old plan).schedule, plan.schedule)
+  claim keeps_seats_and_rooms(plan.request, (old plan).schedule, plan.schedule)
   claim if not result {
     plan.schedule == (old plan).schedule and has_no_spare_place(plan)
   }
@@ -111,7 +111,7 @@ spec fn is_full_within(plan: Plan, at: Int, reach: Int) -> Bool {
 // Raises each cap to the next number within reach that passes, and returns true if any had one.
 fn raise_caps(edit plan: Plan, reach: Int) -> Bool {
   claim plan.request == (old plan).request
-  claim keeps_seats_and_rooms((old plan).schedule, plan.schedule)
+  claim keeps_seats_and_rooms(plan.request, (old plan).schedule, plan.schedule)
   claim if not result {
     identical(plan, old plan)
       and every at in 0..plan.schedule.classes.size { is_full_within(plan, at, reach) }
@@ -127,7 +127,7 @@ fn raise_caps(edit plan: Plan, reach: Int) -> Bool {
 
 fn raise_cap(edit plan: Plan, at: Size, reach: Int) -> Bool {
   claim plan.request == (old plan).request
-  claim keeps_seats_and_rooms((old plan).schedule, plan.schedule)
+  claim keeps_seats_and_rooms(plan.request, (old plan).schedule, plan.schedule)
   claim if not result {
     identical(plan, old plan) and is_full_within(plan, at, reach)
   }

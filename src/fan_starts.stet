@@ -70,7 +70,7 @@ pub fn trim(edit plan: Plan) -> Bool {
 
   claim trades.has_no_trade_left(plan)
   claim plan.request == (old plan).request
-  claim keeps_seats_and_rooms((old plan).schedule, plan.schedule)
+  claim keeps_seats_and_rooms(plan.request, (old plan).schedule, plan.schedule)
   claim result or plan.schedule == (old plan).schedule
 
   var has_changed = false

@@ -206,9 +206,14 @@ pub spec fn keeps_halves(request: Request, was: Schedule, now: Schedule) -> Bool
     }
 }
 
+// What holds of every improvement to a plan.
+pub spec fn keeps_seats(request: Request, was: Schedule, now: Schedule) -> Bool {
+  seated(now) >= seated(was) and keeps_halves(request, was, now)
+}
+
 // What holds of every improvement but a room change.
-pub spec fn keeps_seats_and_rooms(was: Schedule, now: Schedule) -> Bool {
-  seated(now) >= seated(was) and has_same_rooms(was.classes, now.classes)
+pub spec fn keeps_seats_and_rooms(request: Request, was: Schedule, now: Schedule) -> Bool {
+  keeps_seats(request, was, now) and has_same_rooms(was.classes, now.classes)
 }
 
 pub fn Plan.places_lost(self) -> Int {

@@ -5,7 +5,7 @@ import ./breaks
 import ./caps
 import ./day { Schedule }
 import ./fan_starts
-import ./plan { Plan, Request, has_same_rooms, keeps_halves, seated }
+import ./plan { Plan, Request, has_same_rooms, keeps_halves, keeps_seats, seated }
 import ./rooms
 import ./time_clocks
 import ./timetable { Class, People }
@@ -49,11 +49,16 @@ fn for_clocks(request: Request, remedies: [Remedy]) -> Plan? {
 
   claim if remedies.has(:caps) { result is not none }
   claim if result is some(plan) { is_finished(request, plan, remedies.has(:rooms)) }
+  claim if remedies.has(:breaks) and not breaks.has_no_single_move(request) {
+    seats_everyone(request, result)
+  }
 
   unclocked = Request { ..copy request, gym: time_clocks.removed_from(request.gym) }
   drafts = drafts_for(unclocked, request.booked.classes, remedies)
   on_marks = drafts.map(draft => time_clocks.widen_added(request, draft))
 
+  // Clocks make no difference to a move, so if one seats everyone, `exact` loses no places.
+  proof breaks.clocks_change_no_move(request, unclocked)
   exact = without_room_changes(unclocked, drafts, remedies)
   var in_place = widened(request, exact, all_but_rooms(remedies))
   if loss(in_place) > loss(exact) {
@@ -123,6 +128,8 @@ fn widened(request: Request, exact: Plan?, remedies: [Remedy]) -> Plan? {
 // A plan has to seat as many as the one without room changes, and more if it has any. No class may
 // fall below its floor for that.
 fn is_worth_it(plan: Plan, in_place: Plan?) -> Bool {
+  proved require if in_place is some(before) { plan.request == before.request }
+
   if in_place is some(before) and not keeps_floors(plan, before) { return false }
   if not has_room_changes(plan.request, plan.schedule) {
     return plan.places_lost() <= loss(in_place)
@@ -143,6 +150,10 @@ fn floors_of(in_place: Plan) -> List<People> {
 }
 
 fn keeps_floors(plan: Plan, in_place: Plan) -> Bool {
+  proved require plan.request == in_place.request
+
+  claim result == keeps_halves(plan.request, in_place.schedule, plan.schedule)
+
   for at, floor in floors_of(in_place) {
     if plan.schedule.classes[at].people < floor { return false }
   }
@@ -169,6 +180,9 @@ fn without_room_changes(request: Request, drafts: [Schedule], remedies: [Remedy]
 
   claim if remedies.has(:caps) { result is not none }
   claim if result is some(plan) { is_finished(request, plan, false) }
+  claim if remedies.has(:breaks) and not breaks.has_no_single_move(request) {
+    seats_everyone(request, result)
+  }
 
   tries = parallel.map(drafts, draft => complete(request, draft, remedies))
   plans = tries.filter_map(plan => plan)
@@ -351,7 +365,7 @@ spec fn is_finished(request: Request, plan: Plan, may_change_rooms: Bool) -> Boo
 // changes have already been tried with moves and fan starts, which is too slow to repeat here.
 fn settle(edit plan: Plan, remedies: [Remedy]) {
   claim plan.request == (old plan).request and is_settled(plan)
-  claim seated(plan.schedule) >= seated((old plan).schedule)
+  claim keeps_seats(plan.request, (old plan).schedule, plan.schedule)
   claim remedies.has(:rooms) or has_same_rooms((old plan).schedule.classes, plan.schedule.classes)
   claim if remedies.has(:rooms) {
     rooms.has_no_better_room(plan) and rooms.has_no_way_back(plan)

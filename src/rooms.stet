@@ -6,7 +6,7 @@ import ./day { Rerun, Schedule }
 import ./equations
 import ./fan_starts
 import ./fans { Run }
-import ./plan { Plan, Request, has_same_people, may_be_offered, seated }
+import ./plan { Plan, Request, has_same_people, keeps_seats, may_be_offered, seated }
 import ./planner { Remedy }
 import ./timetable { Class, People }
 import ./trades
@@ -289,6 +289,7 @@ fn better_version(
 // Makes the changes that let more people into capped classes, and returns true if there were any.
 pub fn seat_more(edit plan: Plan, remedies: [Remedy]) -> Bool {
   claim plan.request == (old plan).request
+  claim keeps_seats(plan.request, (old plan).schedule, plan.schedule)
   claim if result { seated(plan.schedule) > seated((old plan).schedule) }
   claim if not result { identical(plan, old plan) and has_no_better_room(plan) }
 
@@ -314,8 +315,14 @@ pub fn seat_more(edit plan: Plan, remedies: [Remedy]) -> Bool {
   has_changed
 }
 
+spec fn is_fuller(was: Schedule, now: Schedule) -> Bool {
+  seated(now) > seated(was)
+    and now.classes.size == was.classes.size
+    and every at, class in now.classes { class.people >= was.classes[at].people }
+}
+
 fn fuller_version(plan: Plan, change: Change, remedies: [Remedy]) -> Schedule? {
-  claim if result is some(fuller) { seated(fuller) > seated(plan.schedule) }
+  claim if result is some(fuller) { is_fuller(plan.schedule, fuller) }
   claim if result is none { is_no_better(plan, change) }
 
   for version in versions(plan.request, plan.schedule, change, remedies) {
@@ -327,7 +334,7 @@ fn fuller_version(plan: Plan, change: Change, remedies: [Remedy]) -> Schedule? {
 
 // Returns a day that passes with one more person in one of the capped classes.
 fn with_one_more(request: Request, schedule: Schedule) -> Schedule? {
-  claim if result is some(fuller) { seated(fuller) > seated(schedule) }
+  claim if result is some(fuller) { is_fuller(schedule, fuller) }
   claim if result is none { seats_no_more(request, schedule) }
 
   classes = schedule.classes
@@ -355,7 +362,7 @@ fn with_one_more(request: Request, schedule: Schedule) -> Schedule? {
 // came back.
 pub fn undo_changes(edit plan: Plan, remedies: [Remedy]) -> Bool {
   claim plan.request == (old plan).request
-  claim seated(plan.schedule) >= seated((old plan).schedule)
+  claim keeps_seats(plan.request, (old plan).schedule, plan.schedule)
   claim if not result { identical(plan, old plan) and has_no_way_back(plan) }
 
   all = changes(plan.request, plan.schedule.classes)
@@ -379,7 +386,7 @@ pub fn undo_changes(edit plan: Plan, remedies: [Remedy]) -> Bool {
 
 fn go_back(edit plan: Plan, change: Change, remedies: [Remedy]) -> Bool {
   claim plan.request == (old plan).request
-  claim seated(plan.schedule) >= seated((old plan).schedule)
+  claim keeps_seats(plan.request, (old plan).schedule, plan.schedule)
   claim if not result {
     identical(plan, old plan)
       and if is_change(plan.request, plan.schedule.classes, change) { is_no_way_back(plan, change) }

@@ -1,17 +1,75 @@
 // Fans on time clocks, which can only start and stop on the clock's marks.
+import ./air
 import ./building { Building }
 import ./day { Gym, Schedule }
+import ./equations { state_at }
 import ./fans { ClockStep, Fan, Run }
 import ./plan { Request }
 
 // Returns the gym as it would be if no fan had a clock.
 pub fn removed_from(gym: Gym) -> Gym {
+  claim is_without_clocks(gym, result)
+
   unclocked = gym.building.fans.map(fan => Fan { ..copy fan, clock_step: none })
   building = Building.new(gym.building.rooms, gym.building.constant_flows, unclocked) catch _ {
     panic("a clock has no part in the airflows")
   }
 
   Gym { ..gym, building }
+}
+
+pub spec fn is_without_clocks(gym: Gym, unclocked: Gym) -> Bool {
+  unclocked == (Gym { ..gym, building: unclocked.building })
+    and unclocked.building.rooms == gym.building.rooms
+    and unclocked.building.constant_flows == gym.building.constant_flows
+    and unclocked.building.fans.size == gym.building.fans.size
+    and every at, fan in gym.building.fans {
+      unclocked.building.fans[at] == Fan { ..fan, clock_step: none }
+    }
+}
+
+// A clock only limits which starts may be suggested. It has no part in how a day runs.
+pub proof fn passes_alike(gym: Gym, unclocked: Gym, schedule: Schedule) {
+  require is_without_clocks(gym, unclocked)
+
+  claim equations.stays_within_limit(unclocked, schedule)
+    == equations.stays_within_limit(gym, schedule)
+
+  prove every elapsed: Int {
+    every step: Int {
+      state_at(unclocked, schedule, elapsed, step) == state_at(gym, schedule, elapsed, step)
+    }
+  } by {
+    runs_alike(gym, unclocked, schedule, elapsed, step)
+  }
+}
+
+proof fn runs_alike(gym: Gym, unclocked: Gym, schedule: Schedule, elapsed: Int, step: Int) {
+  require is_without_clocks(gym, unclocked)
+  decreases (max(elapsed, 0), max(step, 0))
+
+  claim state_at(unclocked, schedule, elapsed, step) == state_at(gym, schedule, elapsed, step)
+
+  if step > 0 {
+    runs_alike(gym, unclocked, schedule, elapsed, step - 1)
+    flows_alike(
+      gym,
+      unclocked,
+      state_at(gym, schedule, elapsed, step - 1).stages,
+      gym.building.fans.size,
+    )
+  } else if elapsed > 0 {
+    runs_alike(gym, unclocked, schedule, elapsed - 1, air.steps_per_minute)
+  }
+}
+
+proof fn flows_alike(gym: Gym, unclocked: Gym, stages: [Int], fan_count: Int) {
+  require is_without_clocks(gym, unclocked)
+
+  claim building.flows_with(unclocked.building, stages, fan_count)
+    == building.flows_with(gym.building, stages, fan_count)
+
+  if fan_count > 0 { flows_alike(gym, unclocked, stages, fan_count - 1) }
 }
 
 // Widens the starts that were added to the manager's own.

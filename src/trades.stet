@@ -105,7 +105,7 @@ spec fn is_fair(was: Schedule, plan: Plan) -> Bool {
 // a trade.
 pub fn make_all(edit plan: Plan) -> Bool {
   claim plan.request == (old plan).request
-  claim keeps_seats_and_rooms((old plan).schedule, plan.schedule)
+  claim keeps_seats_and_rooms(plan.request, (old plan).schedule, plan.schedule)
   claim result or plan.schedule == (old plan).schedule
   claim has_no_trade_left(plan)
 
