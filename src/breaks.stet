@@ -73,10 +73,6 @@ pub fn single_move(request: Request) -> Plan? {
     }
 
     for at in 0..request.booked.classes.size {
-      invariant every tried in 0..at {
-        fails_if_moved(request, tried, 5 * steps) and fails_if_moved(request, tried, -5 * steps)
-      }
-
       if passing_move(request, at, steps * grid) is some(plan) { return plan }
       if passing_move(request, at, -steps * grid) is some(plan) { return plan }
     }

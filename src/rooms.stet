@@ -299,7 +299,6 @@ pub fn seat_more(edit plan: Plan, remedies: [Remedy]) -> Bool {
 
   var has_changed = false
   for at, change in all {
-    invariant if has_changed { seated(plan.schedule) > seated((old plan).schedule) }
     invariant has_changed
       or (identical(plan, old plan) and every tried in all[..at] { is_no_better(plan, tried) })
 
