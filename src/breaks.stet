@@ -130,9 +130,14 @@ pub fn reorder(request: Request, take draft: Schedule) -> Schedule {
 
   var least = day.excess(request.gym, draft)
   for at, booked in request.booked.classes {
-    trials = moves_up_to(request.max_move)
+    free = moves_up_to(request.max_move)
       .filter(minutes => goes_past_another(draft.classes, at, booked.start + minutes))
       .filter_map(minutes => moved_alone(request, draft, at, minutes))
+
+    // A quiet afternoon has many times that are much alike, so those are sampled. The stride is
+    // odd, since later and earlier times take turns.
+    stride = 1 + 2 * (free.size / 24)
+    trials = free.chunks(stride).map(times => copy times[times.size - 1])
     (best, excess) = freshest(request, trials) else continue
     if excess < least { (draft, least) = (copy trials[best], excess) }
   }

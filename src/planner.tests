@@ -156,6 +156,21 @@ test "the shortest break that will do is made, by moving whichever class isn't f
   expect starts(planned(back_to_back(false, true), [:breaks])) == [615, 660]
 }
 
+test "of the single moves past another class that seat everyone, the shortest is made" {
+  // A short class sits between two fixed ones. It adds 1,275 ppm, and the first class leaves 312 in
+  // its peak at 11:00, or 243 at 11:05. There's room for 1,550.
+  bookings: List<Booking> = [
+    Booking { is_fixed: true },
+    Booking { minutes: 10, people: 18 },
+    Booking { minutes: 10, people: 0, is_fixed: true },
+  ]
+
+  var request = Sketch { door: 0, limit: 1950, bookings }.request()
+  request.booked.fan_starts[0].push(Run { from: 600, until: 750, stage: 1 })
+  request.max_move = 120
+  expect starts(planned(request, [:breaks])) == [610, 665, 650]
+}
+
 test "two fixed classes can only be capped" {
   request = back_to_back(true, true)
   expect suggest(request, [:breaks]) is none
