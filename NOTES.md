@@ -1,11 +1,5 @@
 # Notes
 
-## Open question
-- Widening a start can put the day over the limit: the fan may blow stale air next door for longer,
-  or keep a sensor from tripping. The ticket on time clocks doesn't say what should give. For now,
-  rule 1 and the marks hold, and other starts are suggested if the widened ones would cost places
-  that those don't. Would you rather always have the widened starts, with lower caps?
-
 ## Rules that must always hold
 1. A cap is a whole number, and if I follow the whole plan, the whole day stays within my limit.
 2. A class that I marked as fixed never moves, in time or to another room.
@@ -31,6 +25,8 @@
 16. Where breaks are allowed, nobody is turned away if moving one class would seat everyone.
 17. Allowing room changes never takes a class below half its booking, rounded up, or takes a place
     from one that's below half without them.
+18. Other starts on a clock's marks are better than lower caps. If widening would cost places, and
+    starts on the marks are found that cost fewer, I get those.
 
 ## Other rules
 - The limit applies to the air itself, and not to what a sensor reads, in every room, at every moment
