@@ -52,6 +52,17 @@ def clocked_club():
     return gym
 
 
+def tempting_club():
+    """The club with clocks, and two sealed rooms whose swap would seat one more and cancel a class."""
+    gym = clocked_club()
+    for name, room, volume, people, effort, other in [("Yoga", "Small", 130, 10, "light", "Main"),
+                                                      ("HIIT", "Main", 900, 6, "all_out", "Small")]:
+        gym["rooms"].append({"name": room, "volume_m3": volume})
+        gym["classes"].append({"name": name, "room": room, "start": "18:00", "minutes": 60,
+                               "people": people, "effort": effort, "other_rooms": [other]})
+    return gym
+
+
 def extremes():
     """The most people, all day, in the smallest sealed room and in the largest and windiest."""
     return {
@@ -110,3 +121,14 @@ for gym in [large_club(), flexible_club(), clocked_club(), extremes(), downwind(
 # The halls have air for 1,000 hard people, and two of them make room for three moderate ones.
 with open("plan.json") as file:
     assert [planned["people"] for planned in json.load(file)["classes"]] == [500, 750]
+
+# That swap is dropped, and the club's own room changes are still made.
+gym = tempting_club()
+with open("gym.json", "w") as file:
+    json.dump(gym, file)
+run("suggest gym.json --max-move 120 --out plan.json", 0)
+run("simulate plan.json", 0)
+with open("plan.json") as file:
+    classes = json.load(file)["classes"]
+assert [(planned["room"], planned["people"]) for planned in classes[-2:]] == [("Small", 3), ("Main", 6)]
+assert any(booked["room"] != planned["room"] for booked, planned in zip(gym["classes"], classes))
