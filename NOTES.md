@@ -45,9 +45,9 @@
 - Volumes, flows, watts and ppm go up to a million, a class up to 1,000 people, and a lag to an hour.
 - Unknown fields, overlapping classes in a room, and two rooms or fans with one name are refused.
 - Classes move in steps of 5 minutes, earlier or later, and so do the ones that they push along.
-- A class only goes past another if fan starts and breaks that keep the order lose places. Of the
-  single moves that then seat everyone, the shortest is made. A tie goes to the class that's listed
-  first, and then to the later time.
+- Room changes aside, a class only goes past another if fan starts and breaks that keep the order
+  lose places. Of the single moves that then seat everyone, the shortest is made. A tie goes to the
+  class that's listed first, and then to the later time.
 - Two classes that had less than the changeover keep what they had, in whichever room or order they
   end up. Two that shared nothing in the file get the whole changeover once they share a room.
 - A class that's capped at 0 still holds its room and its instructor.
