@@ -126,7 +126,7 @@ with open("plan.json") as file:
 gym = tempting_club()
 with open("gym.json", "w") as file:
     json.dump(gym, file)
-run("suggest gym.json --max-move 120 --out plan.json", 0)
+run("suggest gym.json --out plan.json", 0)
 run("simulate plan.json", 0)
 with open("plan.json") as file:
     classes = json.load(file)["classes"]
