@@ -1,4 +1,4 @@
-const evening: Str = embed "../examples/evening.json"
+import ./test_files { evening }
 
 fn refusal(old_text: Str, new_text: Str) -> Text {
   _ = parse(evening.replace(old_text, new_text)) catch e { return e.message }

@@ -1,7 +1,6 @@
 import random { Rng }
 import ./drawn_gyms
-
-const evening: Str = embed "../examples/evening.json"
+import ./test_files { evening }
 
 // Loads the example with one piece of its text replaced, and returns why it was refused.
 fn refusal(old_text: Str, new_text: Str) -> Text {

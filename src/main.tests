@@ -1,20 +1,25 @@
 // These tests run the real main on a simulated machine.
 import csv
 import server/scenarios { CommandResult, run_command }
-
-const evening: Str = embed "../examples/evening.json"
+import ./test_files { evening, test_file }
 
 fn with_gym(contents: Str, scene: fn()) {
   scenarios.run(main, autostart: false, files: [("gym.json", contents)], scene)
 }
 
-test "simulate blames a class that's spoiled by its neighbors" with scenarios {
-  with_gym(evening, () => {
-    expect run_command("simulate gym.json") == CommandResult { exit_code: 1, stdout: simulated }
+// Runs a command on NAME.json, and expects it to print NAME.txt.
+fn check_output(name: Str, command: Str, exit_code: u8 = 0) {
+  with_gym(test_file("{name}.json"), () => {
+    expect run_command(command) == CommandResult { exit_code, stdout: test_file("{name}.txt") }
   })
 }
 
-const simulated: Str = embed "../test/expected/simulate.txt"
+test "simulate blames a class that's spoiled by its neighbors" with scenarios {
+  with_gym(evening, () => {
+    expect run_command("simulate gym.json")
+      == CommandResult { exit_code: 1, stdout: test_file("expected/simulate.txt") }
+  })
+}
 
 test "simulate exits with 0 if the day passes" with scenarios {
   with_gym(evening.replace(`"limit_ppm": 1500`, `"limit_ppm": 2200`), () => {
@@ -40,30 +45,19 @@ test "a missing file or a wrong option exits with 2" with scenarios {
   })
 }
 
-const compared: Str = embed "../test/expected/compare.txt"
-
 test "compare sets timers beside sensors" with scenarios {
   with_gym(evening, () => {
-    expect run_command("compare gym.json") == CommandResult { stdout: compared }
+    expect run_command("compare gym.json")
+      == CommandResult { stdout: test_file("expected/compare.txt") }
   })
 }
-
-const long_timer: Str = embed "../test/energy/long_timer.json"
-const long_timer_compared: Str = embed "../test/energy/long_timer.txt"
 
 test "compare counts a timer's running outside opening hours" with scenarios {
-  with_gym(long_timer, () => {
-    expect run_command("compare gym.json") == CommandResult { stdout: long_timer_compared }
-  })
+  check_output("energy/long_timer", "compare gym.json")
 }
 
-const past_closing: Str = embed "../test/energy/past_closing.json"
-const past_closing_compared: Str = embed "../test/energy/past_closing.txt"
-
 test "compare counts a start before opening, and a sensor's running after closing" with scenarios {
-  with_gym(past_closing, () => {
-    expect run_command("compare gym.json") == CommandResult { stdout: past_closing_compared }
-  })
+  check_output("energy/past_closing", "compare gym.json")
 }
 
 test "the CSV shows that the air is far ahead of the sensor that starts the fan" with scenarios {
@@ -82,11 +76,10 @@ test "the CSV shows that the air is far ahead of the sensor that starts the fan"
   })
 }
 
-const suggested: Str = embed "../test/expected/suggest.txt"
-
 test "suggest lists its changes, and the day that they give" with scenarios {
   with_gym(evening, () => {
-    expect run_command("suggest gym.json") == CommandResult { stdout: suggested }
+    expect run_command("suggest gym.json")
+      == CommandResult { stdout: test_file("expected/suggest.txt") }
     expect not run_command("suggest gym.json --max-move 0").stdout.contains("Breaks")
   })
 }
@@ -125,16 +118,14 @@ test "the gym's own file is never replaced, and a save that fails is reported" w
   })
 }
 
-// Ten people exhale 540 liters in half an hour, which takes this sealed room to 3,100 ppm.
-const cellar: Str = embed "../test/cellar.json"
-
 test "one ppm over the limit for a moment is reported, and exactly at it passes" with scenarios {
+  // Ten people exhale 540 liters in half an hour, which takes this sealed room to 3,100 ppm.
   (limit, exit_code, air, verdict) = each(
     ("3100", 0, "3100  ok\n", "\nEvery room stays within the limit.\n"),
     ("3099", 1, "3100  1 min over\n", "\nOver the limit: Cellar.\n"),
   )
 
-  with_gym(cellar.replace("3100", limit), () => {
+  with_gym(test_file("cellar.json").replace("3100", limit), () => {
     result = run_command("simulate gym.json")
     expect result.exit_code == exit_code
     expect result.stdout.contains(air) and result.stdout.ends_with(verdict)
@@ -144,7 +135,7 @@ test "one ppm over the limit for a moment is reported, and exactly at it passes"
 test "no class moves by more than half an hour, unless that's allowed" with scenarios {
   // A fixed class fills the cellar just before this one, and only a break of 35 minutes clears it.
   later = `{"name": "Late", "room": "Cellar", "start": "9:30", "minutes": 30, "people": 10, "effort": "hard"}`
-  gym = cellar
+  gym = test_file("cellar.json")
     .replace(`"closes": "9:30"`, `"closes": "12:00"`)
     .replace(
       `"limit_ppm": 3100`,
@@ -158,23 +149,19 @@ test "no class moves by more than half an hour, unless that's allowed" with scen
   })
 }
 
-const past_fixed: Str = embed "../test/breaks/past_fixed.json"
-const past_fixed_advice: Str = embed "../test/breaks/past_fixed.txt"
-
 test "a class moves past a fixed one to seat everyone, and no further than it needs to"
     with scenarios {
   options = each("--max-move 120", "--max-move 90", "--max-move 1440 --only breaks")
-  with_gym(past_fixed, () => {
-    expect run_command("suggest gym.json {options}") == CommandResult { stdout: past_fixed_advice }
+  with_gym(test_file("breaks/past_fixed.json"), () => {
+    expect run_command("suggest gym.json {options}")
+      == CommandResult { stdout: test_file("breaks/past_fixed.txt") }
     expect run_command("suggest gym.json --max-move 89 --only breaks").exit_code == 1
   })
 }
 
-const two_studios: Str = embed "../test/breaks/two_studios.json"
-
 test "classes go past fixed ones where that takes two moves and a fan start" with scenarios {
   // Each studio is as in past_fixed.json, but the loft has a fan in place of the door.
-  with_gym(two_studios, () => {
+  with_gym(test_file("breaks/two_studios.json"), () => {
     expect changes("--max-move 120") == [
       `Run "Loft fan" in stage 1 from 17:40 until 19:00.`,
       `Move "Spin" at 17:00 in "Studio" to 18:30, 90 minutes later.`,
@@ -183,12 +170,10 @@ test "classes go past fixed ones where that takes two moves and a fan start" wit
   })
 }
 
-// Once "Early" is capped, four or five in "Late" let the fan stop, and it starts again too late.
-// Six or more keep it running.
-const slow_sensor: Str = embed "../test/slow_sensor.json"
-
 test "a class isn't capped if it passes when it's full, even if fewer would fail" with scenarios {
-  with_gym(slow_sensor, () => {
+  // Once "Early" is capped, four or five in "Late" let the fan stop, and it starts again too late.
+  // Six or more keep it running.
+  with_gym(test_file("slow_sensor.json"), () => {
     advice = run_command("suggest gym.json --only caps").stdout
     expect advice.lines().filter(line => line.contains("Limit"))
       == [`  Limit "Early" at 17:00 in "Studio" to 4, down from 6.`]
@@ -196,21 +181,8 @@ test "a class isn't capped if it passes when it's full, even if fewer would fail
   })
 }
 
-const scattered: Str = embed "../test/turnouts/scattered.json"
-const scattered_advice: Str = embed "../test/turnouts/scattered.txt"
-
 test "a warning names every turnout that fails" with scenarios {
-  with_gym(scattered, () => {
-    expect run_command("suggest gym.json") == CommandResult { stdout: scattered_advice }
-  })
-}
-
-// Each gym file has what `suggest` prints for it beside it.
-const traded: [(Str, [u8])] = embed "../test/trades/"
-
-fn traded_file(name: Str) -> Str {
-  file = traded.first_where(file => file.0 == name) else panic("it's in test/trades")
-  file.1.utf8() else panic("it's text")
+  check_output("turnouts/scattered", "suggest gym.json")
 }
 
 test "suggest trades places between classes" with scenarios {
@@ -225,32 +197,22 @@ test "suggest trades places between classes" with scenarios {
     ("fan_start", "suggest gym.json"),
   )
 
-  with_gym(traded_file("{name}.json"), () => {
-    expect run_command(command) == CommandResult { stdout: traded_file("{name}.txt") }
-  })
+  check_output("trades/{name}", command)
 }
 
 test "a trade that one trim opens is made before the next trim can close it" with scenarios {
   // Starting "Through" later keeps the sprinters' air out of the hall. If "Roof" were trimmed next,
   // it would use that up, and leave the boxers at 8.
-  with_gym(traded_file("while_trimming.json"), () => {
+  with_gym(test_file("trades/while_trimming.json"), () => {
     advice = run_command("suggest gym.json --only fans --only caps").stdout
     expect advice.lines().filter(line => line.contains("Limit"))
       == [`  Limit "Boxing" at 17:30 in "Hall" to 9, down from 18.`]
   })
 }
 
-// As in test/trades, a gym file that's accepted has what `suggest` prints for it beside it.
-const studios: [(Str, [u8])] = embed "../test/studios/"
-
-fn studio_file(name: Str) -> Str {
-  file = studios.first_where(file => file.0 == name) else panic("it's in test/studios")
-  file.1.utf8() else panic("it's text")
-}
-
 test "every command refuses an instructor who's in two places" with scenarios {
   command = each("simulate", "compare", "suggest")
-  with_gym(studio_file("two_places.json"), () => {
+  with_gym(test_file("studios/two_places.json"), () => {
     stderr = `freshair: "Pilates" at 17:00 in "Small" and "Dance" at 17:44 in "Main" overlap, `
       + "and \"Coach A\" teaches both\n"
     expect run_command("{command} gym.json") == CommandResult { exit_code: 2, stderr }
@@ -261,9 +223,10 @@ test "a class isn't moved onto another that has its instructor in another spelli
   (first, second) =
     each(("Işık", "IŞIK"), ("O'Neil", "O’Neil"), ("Νίκος", "ΝΙΚΟΣ"), ("Ann Lee", "Ann  Lee"))
 
-  with_gym(studio_file("two_spellings.json").replace("Işık", first).replace("IŞIK", second), () => {
+  gym = test_file("studios/two_spellings.json").replace("Işık", first).replace("IŞIK", second)
+  with_gym(gym, () => {
     expect run_command("suggest gym.json --out plan.json")
-      == CommandResult { stdout: studio_file("two_spellings.txt") }
+      == CommandResult { stdout: test_file("studios/two_spellings.txt") }
     saved = gym_file.parse(scenarios.read_file("plan.json") else panic("it's saved")).classes
     expect saved[1].instructor == gym_file.Name(first)
     expect saved[2].instructor == gym_file.Name(second)
@@ -271,7 +234,7 @@ test "a class isn't moved onto another that has its instructor in another spelli
 }
 
 test "two spellings of an instructor can't be booked to overlap" with scenarios {
-  gym = studio_file("two_spellings.json")
+  gym = test_file("studios/two_spellings.json")
     .replace("Işık", "Νίκος  O'Neil")
     .replace("IŞIK", "ΝΙΚΟΣ O’NEIL")
     .replace("18:30", "18:15")
@@ -284,9 +247,7 @@ test "two spellings of an instructor can't be booked to overlap" with scenarios 
 
 test "suggest leaves time to change over" with scenarios {
   name = each("short_changeover", "pushed")
-  with_gym(studio_file("{name}.json"), () => {
-    expect run_command("suggest gym.json") == CommandResult { stdout: studio_file("{name}.txt") }
-  })
+  check_output("studios/{name}", "suggest gym.json")
 }
 
 test "suggest changes studios before it turns people away" with scenarios {
@@ -296,9 +257,7 @@ test "suggest changes studios before it turns people away" with scenarios {
     ("fan_start", "suggest gym.json"),
   )
 
-  with_gym(studio_file("{name}.json"), () => {
-    expect run_command(command) == CommandResult { stdout: studio_file("{name}.txt") }
-  })
+  check_output("studios/{name}", command)
 }
 
 test "a swap that would cancel a class isn't made, and one that leaves half still is"
@@ -308,14 +267,12 @@ test "a swap that would cancel a class isn't made, and one that leaves half stil
     ("one_swap_of_two", "suggest gym.json --only rooms --only caps"),
   )
 
-  with_gym(studio_file("{name}.json"), () => {
-    expect run_command(command) == CommandResult { stdout: studio_file("{name}.txt") }
-  })
+  check_output("studios/{name}", command)
 }
 
 test "a swap is saved with the booked rooms still listed, and reruns as promised" with scenarios {
-  with_gym(studio_file("swap.json"), () => {
-    advice = studio_file("swap.txt")
+  with_gym(test_file("studios/swap.json"), () => {
+    advice = test_file("studios/swap.txt")
     expect run_command("suggest gym.json --only rooms --out plan.json")
       == CommandResult { stdout: advice }
     expect run_command("simulate plan.json") == CommandResult {
@@ -328,34 +285,28 @@ test "a swap is saved with the booked rooms still listed, and reruns as promised
   })
 }
 
-// These gyms have fans on time clocks.
-const clocks: [(Str, [u8])] = embed "../test/clocks/"
-
-fn clock_file(name: Str) -> Str {
-  file = clocks.first_where(file => file.0 == name) else panic("it's in test/clocks")
-  file.1.utf8() else panic("it's text")
-}
-
 const quarter_hour = `"clock_step_minutes": 15`
+
+// Returns the gym in quarter_hour.json, with these fields in place of its fan's clock step.
+fn with_fan_fields(fields: Str) -> Text {
+  test_file("clocks/quarter_hour.json").replace(quarter_hour, fields)
+}
 
 test "every command refuses a step that no clock has" with scenarios {
   command = each("simulate", "compare", "suggest")
-  with_gym(
-    clock_file("quarter_hour.json").replace(quarter_hour, `"clock_step_minutes": 25`),
-    () => {
-      stderr =
-        `freshair: line 10: "fans[0].clock_step_minutes": must be 5, 10, 15, 20, 30 or 60` + "\n"
-      expect run_command("{command} gym.json") == CommandResult { exit_code: 2, stderr }
-    },
-  )
+  with_gym(with_fan_fields(`"clock_step_minutes": 25`), () => {
+    stderr =
+      `freshair: line 10: "fans[0].clock_step_minutes": must be 5, 10, 15, 20, 30 or 60` + "\n"
+    expect run_command("{command} gym.json") == CommandResult { exit_code: 2, stderr }
+  })
 }
 
 test "simulate and compare run timers and starts as written, on a mark or not" with scenarios {
   command = each("simulate", "compare")
   runs = `"timer": [{"from": "18:07", "until": "18:22", "stage": 1}], `
     + `"starts": [{"from": "18:26", "until": "18:53", "stage": 1}]`
-  with_gym(clock_file("quarter_hour.json").replace(quarter_hour, runs), () => {
-    clocked = clock_file("quarter_hour.json").replace(quarter_hour, "{quarter_hour}, {runs}")
+  with_gym(with_fan_fields(runs), () => {
+    clocked = with_fan_fields("{quarter_hour}, {runs}")
     scenarios.write_file("clocked.json", clocked)
     result = run_command("{command} clocked.json")
     expect result.exit_code == 0 and result == run_command("{command} gym.json")
@@ -364,8 +315,8 @@ test "simulate and compare run timers and starts as written, on a mark or not" w
 
 test "suggest widens starts to the marks of their fans' clocks" with scenarios {
   name = each("quarter_hour", "one_of_two", "joined", "past_closing", "on_a_mark", "sensors")
-  with_gym(clock_file("{name}.json"), () => {
-    advice = clock_file("{name}.txt")
+  with_gym(test_file("clocks/{name}.json"), () => {
+    advice = test_file("clocks/{name}.txt")
     expect run_command("suggest gym.json --out plan.json") == CommandResult { stdout: advice }
     expect run_command("simulate plan.json") == CommandResult {
       stdout: advice.cut_text("with these changes:\n").1 else panic("it's rerun"),
@@ -376,7 +327,7 @@ test "suggest widens starts to the marks of their fans' clocks" with scenarios {
 test "a widened start is saved with the step, and isn't joined to the manager's own"
     with scenarios {
   own = `"starts": [{"from": "17:58", "until": "18:15", "stage": 1}]`
-  with_gym(clock_file("quarter_hour.json").replace(quarter_hour, "{quarter_hour}, {own}"), () => {
+  with_gym(with_fan_fields("{quarter_hour}, {own}"), () => {
     expect run_command("suggest gym.json --out plan.json").exit_code == 0
     fan = gym_file.parse(scenarios.read_file("plan.json") else panic("it's saved")).fans[0]
     expect fan.clock_step_minutes == 15
@@ -394,7 +345,7 @@ fn changes(options: Str) -> List<Text> {
 test "a start isn't just widened if that would keep a sensor from tripping" with scenarios {
   // With no clock it's 17:37 until 17:55. From 17:30 until 18:00, the second class goes over.
   options = each("--only fans", "--only fans --only caps")
-  with_gym(clock_file("sleeping_sensor.json"), () => {
+  with_gym(test_file("clocks/sleeping_sensor.json"), () => {
     expect changes(options) == [`Run "Cycling fan" in stage 1 from 17:30 until 18:45.`]
   })
 }
@@ -402,7 +353,7 @@ test "a start isn't just widened if that would keep a sensor from tripping" with
 test "a cap is lowered if a widened start brings in stale air, and no other will do"
     with scenarios {
   // With no clock, "Through" waits until 17:50, when "Spin" is over, and the cap is 5.
-  with_gym(clock_file("stale_next_door.json"), () => {
+  with_gym(test_file("clocks/stale_next_door.json"), () => {
     expect changes("--only fans --only caps") == [
       `Run "Through" in stage 1 from 17:00 until 19:00.`,
       `Run "Cycling fan" in stage 2 from 17:15 until 18:00.`,
@@ -413,7 +364,7 @@ test "a cap is lowered if a widened start brings in stale air, and no other will
 
 test "a trade that a widened start opens is made" with scenarios {
   // With no clock, "Spin" is full and "Dance" has 4.
-  with_gym(clock_file("trade.json"), () => {
+  with_gym(test_file("clocks/trade.json"), () => {
     expect changes("--only fans --only caps") == [
       `Run "Cycling fan" in stage 2 from 17:30 until 19:00.`,
       `Run "Through" in stage 1 from 17:35 until 18:50.`,
@@ -426,7 +377,7 @@ test "a trade that a widened start opens is made" with scenarios {
 test "a place that a widened start frees is given out, and can spare a room change" with scenarios {
   // With no clock, "Flow" can have 19 in the hall, or 20 in the loft.
   options = each("--only fans --only caps", "--only fans --only rooms --only caps")
-  with_gym(clock_file("spare_place.json"), () => {
+  with_gym(test_file("clocks/spare_place.json"), () => {
     expect changes(options) == [
       `Run "Cycling fan" in stage 1 from 17:00 until 18:00.`,
       `Run "Through" in stage 1 from 17:30 until 18:10.`,

@@ -4,6 +4,7 @@ import ./drawn_gyms
 import ./gym_file { GymFile, Time }
 import ./loading
 import ./saving
+import ./test_files { test_file }
 import ./timetable { Effort, People }
 
 fn planned(written: GymFile, remedies: [Remedy], max_move: plan.MaxMove = 15) -> GymFile? {
@@ -190,15 +191,13 @@ test "a class that's moved gives way to one that isn't, so that it keeps half" {
 
 test "classes still go round three rooms when a swap elsewhere has to be dropped" {
   // On the way round, the second class shares a room with the first, and would be under half.
-  written = gym_file.parse(three_go_round)
+  written = gym_file.parse(test_file("studios/three_go_round.json"))
   var without_swap = copy written
   for edit class in without_swap.classes[4..] { class.other_rooms = none }
   file = try planned(written, [:fans, :rooms, :caps])
   expect outline(file) == outline(planned(without_swap, [:fans, :rooms, :caps]))
   expect places(file) > places(try planned(written, [:fans, :caps]))
 }
-
-const three_go_round: Str = embed "../test/studios/three_go_round.json"
 
 // Three studios that are booked for the same half hour, by more than they can hold. The class in
 // the loft is fixed, but breathes the air of whichever is next door.
@@ -304,15 +303,13 @@ test "a room that's only better with both of its fans gets them, if they're allo
 }
 
 test "a swap isn't missed because of breaks that suited the booked rooms" {
-  written = gym_file.parse(breaks_in_the_way)
+  written = gym_file.parse(test_file("studios/breaks_in_the_way.json"))
   var by_hand = copy written
   by_hand.classes[0].room = "B"
   by_hand.classes[3].room = "A"
   expect places(try planned(written, Remedy.all, max_move: 30))
     >= places(try planned(by_hand, [:breaks, :caps], max_move: 30))
 }
-
-const breaks_in_the_way: Str = embed "../test/studios/breaks_in_the_way.json"
 
 test "a class goes back to its room if a break will do there" {
   first = gym_file.Class { ..class_in("Small", 8, :hard), start: Time { minute: 600 }, fixed: true }
