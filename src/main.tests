@@ -21,6 +21,10 @@ test "simulate blames a class that's spoiled by its neighbors" with scenarios {
   })
 }
 
+test "simulate exits with 1 if the day fails on sensors, and names the rooms" with scenarios {
+  check_output("commands/failing_day", "simulate gym.json --control sensors", exit_code: 1)
+}
+
 test "simulate exits with 0 if the day passes" with scenarios {
   with_gym(evening.replace(`"limit_ppm": 1500`, `"limit_ppm": 2200`), () => {
     expect run_command("simulate gym.json").exit_code == 1
@@ -34,6 +38,14 @@ test "unbalanced airflows are refused, with the room named" with scenarios {
     stderr = `freshair: the airflows in "Cycling" don't balance with "Cycling fan" in stage 2: `
       + "1810 m3/h comes in and 1710 goes out\n"
     expect run_command("simulate gym.json") == CommandResult { exit_code: 2, stderr }
+  })
+}
+
+test "suggest refuses a fan that blows air into a room with no way out" with scenarios {
+  with_gym(test_file("commands/unbalanced.json"), () => {
+    stderr = `freshair: the airflows in "Yoga" don't balance with "Cycling fan" in stage 1: `
+      + "560 m3/h comes in and 360 goes out\n"
+    expect run_command("suggest gym.json") == CommandResult { exit_code: 2, stderr }
   })
 }
 
@@ -52,12 +64,20 @@ test "compare sets timers beside sensors" with scenarios {
   })
 }
 
+test "compare prefers the control that passes to the one that uses less energy" with scenarios {
+  check_output("commands/only_timers", "compare gym.json")
+}
+
 test "compare counts a timer's running outside opening hours" with scenarios {
   check_output("energy/long_timer", "compare gym.json")
 }
 
 test "compare counts a start before opening, and a sensor's running after closing" with scenarios {
   check_output("energy/past_closing", "compare gym.json")
+}
+
+test "the CSV has a row for each minute, with the air, the sensors and the fans" with scenarios {
+  check_output("commands/csv", "simulate gym.json --csv")
 }
 
 test "the CSV shows that the air is far ahead of the sensor that starts the fan" with scenarios {
@@ -92,6 +112,10 @@ test "suggest exits with 1 if the allowed remedies aren't enough" with scenarios
   })
 }
 
+test "suggest finds no plan without caps for a class that's too large for its fan" with scenarios {
+  check_output("commands/no_plan", "suggest gym.json --only fans --only breaks", exit_code: 1)
+}
+
 const stretch_warning = "Careful\n"
   + `  With a turnout of 0 to 1 for "Stretch" at 17:15 in "Yoga", `
   + "the fans react differently and the day fails.\n\n"
@@ -115,6 +139,16 @@ test "the gym's own file is never replaced, and a save that fails is reported" w
       == CommandResult { exit_code: 2, stderr }
     expect scenarios.read_file("gym.json") == evening
     expect run_command("suggest gym.json --only caps --out nowhere/plan.json").exit_code == 3
+  })
+}
+
+test "--out can't name the gym's own file when every remedy is allowed" with scenarios {
+  gym = test_file("commands/failing_day.json")
+  with_gym(gym, () => {
+    stderr = "freshair: --out would replace the gym's own file\n"
+    expect run_command("suggest gym.json --out ./gym.json")
+      == CommandResult { exit_code: 2, stderr }
+    expect scenarios.read_file("gym.json") == gym
   })
 }
 
@@ -348,6 +382,15 @@ test "a start isn't just widened if that would keep a sensor from tripping" with
   with_gym(test_file("clocks/sleeping_sensor.json"), () => {
     expect changes(options) == [`Run "Cycling fan" in stage 1 from 17:30 until 18:45.`]
   })
+}
+
+test "other starts on a clock's marks are chosen over lower caps" with scenarios {
+  check_output("clocks/other_start", "suggest gym.json")
+}
+
+test "with a clock, one room change is kept while a swap that cancels a class is dropped"
+    with scenarios {
+  check_output("clocks/one_change_of_two", "suggest gym.json --only fans --only rooms --only caps")
 }
 
 test "a cap is lowered if a widened start brings in stale air, and no other will do"
