@@ -1,7 +1,8 @@
 import ./drawn_gyms
 import ./gym_file { GymFile, Time }
 import ./loading
-import ./planner { Remedy }
+import ./plan { Remedy }
+import ./planner
 import ./saving
 import ./samples { Booking, Sketch }
 import ./day

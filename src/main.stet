@@ -11,8 +11,8 @@ import ./fans { Control }
 import ./gym_file { GymFile, Refusal }
 import ./loading
 import ./meaning { books, describes }
-import ./plan { MaxMove, Plan, Request }
-import ./planner { Remedy }
+import ./plan { MaxMove, Plan, Remedy, Request }
+import ./planner
 import ./report
 import ./saving
 

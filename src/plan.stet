@@ -7,6 +7,8 @@ import ./timetable { Class }
 // The most minutes by which a class may move, either way.
 pub type MaxMove = Int where 0 <= it <= 24 * 60
 
+pub type Remedy = fans | breaks | rooms | caps
+
 // What the manager asked for.
 pub data Request { gym: Gym, booked: Schedule, max_move: MaxMove }
 

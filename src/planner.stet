@@ -5,13 +5,11 @@ import ./breaks
 import ./caps
 import ./day { Schedule }
 import ./fan_starts
-import ./plan { Plan, Request, has_same_rooms, keeps_halves, keeps_seats, seated }
+import ./plan { Plan, Remedy, Request, has_same_rooms, keeps_halves, keeps_seats, seated }
 import ./rooms
 import ./time_clocks
 import ./timetable { Class, People }
 import ./trades
-
-pub type Remedy = fans | breaks | rooms | caps
 
 // Returns none if no plan was found. There always is one if caps may be used.
 pub fn suggest(request: Request, remedies: [Remedy]) -> Plan? {

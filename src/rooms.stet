@@ -6,8 +6,7 @@ import ./day { Rerun, Schedule }
 import ./equations
 import ./fan_starts
 import ./fans { Run }
-import ./plan { Plan, Request, has_same_people, keeps_seats, may_be_offered, seated }
-import ./planner { Remedy }
+import ./plan { Plan, Remedy, Request, has_same_people, keeps_seats, may_be_offered, seated }
 import ./timetable { Class, People }
 import ./trades
 

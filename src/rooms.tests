@@ -3,6 +3,7 @@ import random
 import ./drawn_gyms
 import ./gym_file { GymFile, Time }
 import ./loading
+import ./planner
 import ./saving
 import ./test_files { test_file }
 import ./timetable { Effort, People }

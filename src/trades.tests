@@ -1,8 +1,8 @@
 import ./day { Schedule }
 import ./drawn_gyms
 import ./loading
-import ./plan { Request }
-import ./planner { Remedy }
+import ./plan { Remedy, Request }
+import ./planner
 import ./samples { Booking, Sketch }
 
 // Tries every trade in the ticket's words, each on a whole day. Returns those that pass, as the
