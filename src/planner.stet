@@ -4,11 +4,12 @@ import parallel
 import ./breaks
 import ./caps
 import ./day { Schedule }
-import ./fan_starts
-import ./plan { Plan, Remedy, Request, has_same_rooms, keeps_halves, keeps_seats, seated }
+import ./plan { Plan, Remedy, Request, has_same_rooms, keeps_halves, seated }
 import ./rooms
+import ./searches/drafting { capped_to_pass, drafts_for }
+import ./searches/settling { adjust_caps_and_rooms, is_finished, is_in_booked_rooms, settle }
 import ./time_clocks
-import ./timetable { Class, People }
+import ./timetable { People }
 import ./trades
 
 // Returns none if no plan was found. There always is one if caps may be used.
@@ -103,23 +104,18 @@ fn with_widened_room_changes(
 // Returns none if the day now fails, and caps aren't allowed.
 fn widened(request: Request, exact: Plan?, remedies: [Remedy]) -> Plan? {
   from request
+  proved require if exact is some(plan) { remedies.has(:rooms) or is_in_booked_rooms(plan) }
+  proved require if exact is some(plan) { plan.request.booked == request.booked }
 
   claim if exact is not none and remedies.has(:caps) { result is not none }
-  claim if result is some(plan) { plan.request == request and is_settled(plan) }
-  claim if result is some(plan) and remedies.has(:rooms) {
-    rooms.has_no_better_room(plan) and rooms.has_no_way_back(plan)
-  }
-
-  claim if result is some(plan) and not remedies.has(:rooms) {
-    exact is some(found) and has_same_rooms(found.schedule.classes, plan.schedule.classes)
-  }
+  claim if result is some(plan) { is_finished(request, plan, remedies.has(:rooms)) }
 
   some(found) = exact else return none
-  var plan = try complete(request, time_clocks.widen_added(request, found.schedule), remedies)
-  while caps.restore_places(edit plan)
-    or trades.make_all(edit plan)
-    or (remedies.has(:rooms)
-      and (rooms.seat_more(edit plan, [:rooms]) or rooms.undo_changes(edit plan, [:rooms]))) {}
+  var plan = try capped_to_pass(request, time_clocks.widen_added(request, found.schedule), remedies)
+
+  // A class only goes back to its room if that needs no move and no other start.
+  rooms_alone = remedies.filter(remedy => remedy is :rooms)
+  while adjust_caps_and_rooms(edit plan, rooms_alone) {}
   plan
 }
 
@@ -182,7 +178,7 @@ fn without_room_changes(request: Request, drafts: [Schedule], remedies: [Remedy]
     seats_everyone(request, result)
   }
 
-  tries = parallel.map(drafts, draft => complete(request, draft, remedies))
+  tries = parallel.map(drafts, draft => capped_to_pass(request, draft, remedies))
   plans = tries.filter_map(plan => plan)
   var best = copy plans.min_by(plan => plan.places_lost())
   if remedies.has(:breaks) and loss(best) > 0 {
@@ -201,18 +197,7 @@ fn reordered(request: Request, draft: Schedule, remedies: [Remedy]) -> Plan? {
   if breaks.single_move(request) is some(plan) { return plan }
   schedule = breaks.reorder(request, draft)
   if schedule == draft { return none }
-  complete(request, schedule, remedies)
-}
-
-// Each draft goes further than the last, and is only chosen if that saves places.
-fn drafts_for(request: Request, classes: [Class], remedies: [Remedy]) -> List<Schedule> {
-  claim result.size > 0 and every draft in result { has_same_rooms(classes, draft.classes) }
-
-  var drafts: List<Schedule> = [Schedule { ..request.booked, classes: copy classes }]
-  if remedies.has(:fans) { drafts.push(fan_starts.run_all_day(request.gym, drafts[0])) }
-  if remedies.has(:breaks) { drafts.push(breaks.spread(request, drafts[drafts.size - 1])) }
-  drafts.dedup()
-  drafts
+  capped_to_pass(request, schedule, remedies)
 }
 
 // `in_place` is the finished plan without room changes. It stands unless they seat more.
@@ -224,9 +209,7 @@ fn with_room_changes(
 ) -> Plan? {
   from request, in_place
   proved require remedies.has(:rooms)
-  proved require if in_place is some(plan) {
-    plan.request == request and is_settled(plan) and is_in_booked_rooms(plan)
-  }
+  proved require if in_place is some(plan) { is_finished(request, plan, false) }
 
   claim if old in_place is some(before) {
     result is some(plan)
@@ -234,12 +217,7 @@ fn with_room_changes(
       and keeps_halves(request, before.schedule, plan.schedule)
   }
 
-  claim if result is some(plan) {
-    plan.request == request
-      and is_settled(plan)
-      and rooms.has_no_better_room(plan)
-      and rooms.has_no_way_back(plan)
-  }
+  claim if result is some(plan) { is_finished(request, plan, true) }
 
   to_beat = loss(in_place)
   if to_beat == 0 { return in_place }
@@ -328,7 +306,7 @@ fn rearranged(request: Request, arranged: Schedule, floors: [People], remedies: 
   is_better = rooms.cost_of(request, retuned, floors) < rooms.cost_of(request, arranged, floors)
   var chosen = if is_better { retuned } else { arranged }
   if remedies.has(:caps) { chosen = try caps.cut_no_lower(request.gym, chosen, floors) }
-  var plan = try complete(request, chosen, remedies)
+  var plan = try capped_to_pass(request, chosen, remedies)
   while rooms.seat_more(edit plan, remedies) {}
   plan
 }
@@ -337,57 +315,6 @@ fn has_room_changes(request: Request, schedule: Schedule) -> Bool {
   schedule.classes.map(class => class.room) != request.booked.classes.map(class => class.room)
 }
 
-spec fn is_in_booked_rooms(plan: Plan) -> Bool {
-  has_same_rooms(plan.request.booked.classes, plan.schedule.classes)
-}
-
 spec fn seats_everyone(request: Request, found: Plan?) -> Bool {
   found is some(plan) and seated(plan.schedule) >= seated(request.booked)
-}
-
-spec fn is_settled(plan: Plan) -> Bool {
-  caps.has_no_spare_place(plan) and trades.has_no_trade_left(plan)
-}
-
-spec fn is_finished(request: Request, plan: Plan, may_change_rooms: Bool) -> Bool {
-  plan.request == request
-    and is_settled(plan)
-    and if may_change_rooms {
-      rooms.has_no_better_room(plan) and rooms.has_no_way_back(plan)
-    } else {
-      is_in_booked_rooms(plan)
-    }
-}
-
-// Hands out the places that there are, and takes back the changes that aren't needed for them. Room
-// changes have already been tried with moves and fan starts, which is too slow to repeat here.
-fn settle(edit plan: Plan, remedies: [Remedy]) {
-  claim plan.request == (old plan).request and is_settled(plan)
-  claim keeps_seats(plan.request, (old plan).schedule, plan.schedule)
-  claim remedies.has(:rooms) or has_same_rooms((old plan).schedule.classes, plan.schedule.classes)
-  claim if remedies.has(:rooms) {
-    rooms.has_no_better_room(plan) and rooms.has_no_way_back(plan)
-  }
-
-  // With sensors, any change can make room for another, so go on until there's none.
-  while caps.restore_places(edit plan)
-    or trades.make_all(edit plan)
-    or (remedies.has(:rooms)
-      and (rooms.seat_more(edit plan, [:rooms]) or rooms.undo_changes(edit plan, remedies)))
-    or breaks.undo_moves(edit plan)
-    or fan_starts.trim(edit plan) {}
-}
-
-fn complete(request: Request, draft: Schedule, remedies: [Remedy]) -> Plan? {
-  from request
-
-  claim if remedies.has(:caps) { result is not none }
-  claim if result is some(plan) { plan.request == request }
-  claim if result is some(plan) { has_same_rooms(draft.classes, plan.schedule.classes) }
-
-  if not remedies.has(:caps) { return Plan.of(request, draft) }
-  var plan = caps.cut_until_passing(request, draft)
-  while caps.restore_places(edit plan) {}
-  _ = trades.make_all(edit plan)
-  plan
 }
