@@ -226,3 +226,17 @@ pub fn Plan.places_lost(self) -> Int {
   @request.booked.classes.sum(class => Int(class.people))
     - @schedule.classes.sum(class => Int(class.people))
 }
+
+// Compares two plans for one booking. Any plan seats more than none.
+pub fn seats_more(found: Plan?, other: Plan?) -> Bool {
+  some(plan) = found else return false
+  some(rival) = other else return true
+  plan.places_lost() < rival.places_lost()
+}
+
+// The first wins a tie.
+pub fn better(take first: Plan?, take second: Plan?) -> Plan? {
+  if seats_more(second, first) { second } else { first }
+}
+
+pub fn loses_no_places(found: Plan?) -> Bool { found is some(plan) and plan.places_lost() == 0 }

@@ -4,7 +4,9 @@ import parallel
 import ./breaks
 import ./caps
 import ./day { Schedule }
-import ./plan { Plan, Remedy, Request, has_same_rooms, keeps_halves, seated }
+import ./plan {
+  Plan, Remedy, Request, better, has_same_rooms, keeps_halves, loses_no_places, seated, seats_more,
+}
 import ./rooms
 import ./searches/drafting { capped_to_pass, drafts_for }
 import ./searches/settling { adjust_caps_and_rooms, is_finished, is_in_booked_rooms, settle }
@@ -60,7 +62,7 @@ fn for_clocks(request: Request, remedies: [Remedy]) -> Plan? {
   proof breaks.clocks_change_no_move(request, unclocked)
   exact = without_room_changes(unclocked, drafts, remedies)
   var in_place = widened(request, exact, all_but_rooms(remedies))
-  if loss(in_place) > loss(exact) {
+  if seats_more(exact, in_place) {
     in_place = better(in_place, without_room_changes(request, on_marks, remedies))
   }
 
@@ -90,13 +92,9 @@ fn with_widened_room_changes(
 
   claim if result is some(plan) { is_finished(request, plan, true) }
 
-  moved = if widened(request, exact, remedies) is some(plan) and is_worth_it(plan, in_place) {
-    some(plan)
-  } else {
-    none
-  }
-
-  if moved is not none and loss(moved) <= loss(exact) { return moved }
+  var moved = widened(request, exact, remedies)
+  if moved is some(plan) and not is_worth_keeping(plan, in_place) { moved = none }
+  if moved is not none and not seats_more(exact, moved) { return moved }
   better(moved, with_room_changes(request, in_place, drafts, remedies))
 }
 
@@ -119,17 +117,15 @@ fn widened(request: Request, exact: Plan?, remedies: [Remedy]) -> Plan? {
   plan
 }
 
-// A plan has to seat as many as the one without room changes, and more if it has any. No class may
-// fall below its floor for that.
-fn is_worth_it(plan: Plan, in_place: Plan?) -> Bool {
+// `in_place` is the plan without room changes. Another has to seat more, or as many if it has none
+// either, and no class may fall below its floor for that.
+fn is_worth_keeping(plan: Plan, in_place: Plan?) -> Bool {
   proved require if in_place is some(before) { plan.request == before.request }
 
-  if in_place is some(before) and not keeps_floors(plan, before) { return false }
-  if not has_room_changes(plan.request, plan.schedule) {
-    return plan.places_lost() <= loss(in_place)
-  }
-
-  plan.places_lost() < loss(in_place)
+  some(before) = in_place else return true
+  gain = before.places_lost() - plan.places_lost()
+  keeps_floors(plan, before)
+    and (gain > 0 or (gain == 0 and not has_room_changes(plan.request, plan.schedule)))
 }
 
 // The fewest that room changes may leave in each class: half of its booking, or what it has without
@@ -155,14 +151,6 @@ fn keeps_floors(plan: Plan, in_place: Plan) -> Bool {
   true
 }
 
-// Any plan is better than none.
-fn loss(plan: Plan?) -> Int { plan.map(found => found.places_lost()) else Int.max_value() }
-
-// The first wins a tie.
-fn better(take first: Plan?, take second: Plan?) -> Plan? {
-  if loss(first) <= loss(second) { first } else { second }
-}
-
 fn all_but_rooms(remedies: [Remedy]) -> List<Remedy> {
   remedies.filter(remedy => remedy is not :rooms)
 }
@@ -181,7 +169,7 @@ fn without_room_changes(request: Request, drafts: [Schedule], remedies: [Remedy]
   tries = parallel.map(drafts, draft => capped_to_pass(request, draft, remedies))
   plans = tries.filter_map(plan => plan)
   var best = copy plans.min_by(plan => plan.places_lost())
-  if remedies.has(:breaks) and loss(best) > 0 {
+  if remedies.has(:breaks) and not loses_no_places(best) {
     best = better(best, reordered(request, drafts[drafts.size - 1], remedies))
   }
 
@@ -219,8 +207,7 @@ fn with_room_changes(
 
   claim if result is some(plan) { is_finished(request, plan, true) }
 
-  to_beat = loss(in_place)
-  if to_beat == 0 { return in_place }
+  if loses_no_places(in_place) { return in_place }
 
   // The breaks that suit the booked rooms can get in the way of a swap, so the draft before the
   // last is tried too. It loses a tie.
@@ -230,11 +217,11 @@ fn with_room_changes(
     if schedule == draft { none } else { schedule }
   })
 
-  if best_of(request, arranged, no_floors, to_beat, remedies) is some(boldest) {
-    some(before) = in_place else return boldest
-    if keeps_floors(boldest, before) { return boldest }
-    if mended(request, boldest, before, drafts, remedies) is some(plan)
-        and keeps_floors(plan, before) {
+  if best_of(request, arranged, no_floors, in_place, remedies) is some(boldest) {
+    if is_worth_keeping(boldest, in_place) { return boldest }
+    if in_place is some(before)
+        and search_with_floors(request, boldest, before, drafts, remedies) is some(plan)
+        and is_worth_keeping(plan, in_place) {
       return plan
     }
   }
@@ -249,7 +236,7 @@ fn with_room_changes(
 // Searches again, with floors, after `boldest` took a class below its own. Beginning with that plan
 // keeps those of its changes that do no harm. But a move that made one fit can press on a class
 // that's at its floor, so plain changes are tried afresh too.
-fn mended(
+fn search_with_floors(
   request: Request,
   boldest: Plan,
   in_place: Plan,
@@ -269,28 +256,31 @@ fn mended(
     rooms.arrange(request, full, floors, remedies),
     rooms.arrange(request, drafts.last_items(2)[0], floors, [:rooms]),
   ].filter(schedule => has_room_changes(request, schedule))
-  best_of(request, arranged, floors, in_place.places_lost(), remedies)
+  best_of(request, arranged, floors, in_place, remedies)
 }
 
-// Finishes the plan that loses the fewest places, if that's under `to_beat`. The first wins a tie.
+// Finishes the plan that seats the most, and the first wins a tie. Settling is slow, so it's only
+// done for a plan that's already ahead of `in_place`.
 fn best_of(
   request: Request,
   arranged: [Schedule],
   floors: [People],
-  to_beat: Int,
+  in_place: Plan?,
   remedies: [Remedy],
 ) -> Plan? {
   from request
   proved require remedies.has(:rooms)
+  proved require if in_place is some(before) { before.request == request }
 
-  claim if result is some(plan) {
-    is_finished(request, plan, true) and seated(request.booked) - seated(plan.schedule) < to_beat
+  claim if result is some(plan) { is_finished(request, plan, true) }
+  claim if result is some(plan) and in_place is some(before) {
+    seated(plan.schedule) > seated(before.schedule)
   }
 
   tries = parallel.map(arranged, draft => rearranged(request, draft, floors, remedies))
   plans = tries.filter_map(plan => plan)
   var plan = copy try plans.min_by(plan => plan.places_lost())
-  if plan.places_lost() >= to_beat { return none }
+  if not seats_more(plan, in_place) { return none }
   settle(edit plan, remedies)
   plan
 }
