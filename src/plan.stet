@@ -9,6 +9,10 @@ pub type MaxMove = Int where 0 <= it <= 24 * 60
 
 pub type Remedy = fans | breaks | rooms | caps
 
+pub fn all_but_rooms(remedies: [Remedy]) -> List<Remedy> {
+  remedies.filter(remedy => remedy is not :rooms)
+}
+
 // What the manager asked for.
 pub data Request { gym: Gym, booked: Schedule, max_move: MaxMove }
 

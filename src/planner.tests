@@ -1,3 +1,4 @@
+import ./day { Schedule }
 import ./drawn_gyms
 import ./fans { Run }
 import ./loading
