@@ -21,7 +21,7 @@ test "a cap comes with a warning if a smaller turnout fails" {
   bookings: List<Booking> = [Booking { people: 9 }, Booking { people: 10, gap: 15, minutes: 10 }]
   sketch = Sketch { door: 0, control: :sensors, limit: 1300, bookings }
   request = plan.Request { gym: sketch.gym(), booked: sketch.schedule(), max_move: 0 }
-  capped = try Plan.of(request, caps.with_people(request.booked, 0, 2))
+  capped = try Plan.of(request, request.booked.with_people(0, 2))
   expect describe(capped).starts_with(capped_with_warning)
 }
 
@@ -38,7 +38,7 @@ test "the warning goes with its own class, wherever that's listed" {
   var booked = sketch.schedule()
   booked.classes.reverse()
   request = plan.Request { gym: sketch.gym(), booked, max_move: 0 }
-  capped = try Plan.of(request, caps.with_people(request.booked, 1, 2))
+  capped = try Plan.of(request, request.booked.with_people(1, 2))
   expect describe(capped).starts_with(capped_with_warning)
 }
 
@@ -50,7 +50,7 @@ test "a class that isn't capped gets the warning too" {
   request = plan.Request { gym: sketch.gym(), booked: sketch.schedule(), max_move: 30 }
   found = try planner.suggest(request, Remedy.all)
   expect found.places_lost() == 0
-  expect not day.passes(request.gym, caps.with_people(found.schedule, 0, 12))
+  expect not day.passes(request.gym, found.schedule.with_people(0, 12))
   expect describe(found).contains("turnout of 0 to 12 for")
 }
 
@@ -70,7 +70,7 @@ test "classes with one name are told apart by their rooms and their booked times
   request = plan.Request { gym: sketch.gym(), booked, max_move: 30 }
 
   // The first class takes the second's time, and leaves its own to the one next door.
-  var schedule = caps.with_people(caps.with_people(request.booked, 0, 4), 2, 5)
+  var schedule = request.booked.with_people(0, 4).with_people(2, 5)
   for at in 0..2 { schedule.classes[at].start += 30 }
   changed = try Plan.of(request, schedule)
   expect move_lines(changed) == [
@@ -89,7 +89,7 @@ test "a class that changes rooms is named as booked, with where it is now" {
   var booked = sketch.schedule()
   booked.classes[0].usable_rooms = [true, true]
   request = plan.Request { gym: sketch.gym(), booked, max_move: 30 }
-  var schedule = caps.with_people(request.booked, 0, 4)
+  var schedule = request.booked.with_people(0, 4)
   schedule.classes[0].room = 1
   (start, now) = each((610, `(now in "Next door")`), (620, `(now at 10:20 in "Next door")`))
   schedule.classes[0].start = start

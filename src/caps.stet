@@ -3,7 +3,7 @@ import ./day { Gym, Rerun, Schedule }
 import ./equations
 import ./plan { Plan, Request, has_same_rooms, keeps_seats_and_rooms, may_be_offered }
 import ./report
-import ./timetable { Class, People }
+import ./timetable { People }
 
 // Takes people out of whichever class has the worst air, until the day passes. That may take more
 // than it has to, so follow it with `restore_places`.
@@ -43,11 +43,6 @@ pub fn cut_no_lower(gym: Gym, take draft: Schedule, floors: [People]) -> Schedul
   }
 }
 
-pub fn with_all(take schedule: Schedule, people: [People]) -> Schedule {
-  for at, count in people { schedule.classes[at].people = count }
-  schedule
-}
-
 // Estimates the places that caps would cost, in millionths, by cutting each class in proportion to
 // how far its air is over the limit. It's 0 just if the day passes.
 pub fn likely_loss(gym: Gym, schedule: Schedule) -> Int {
@@ -57,17 +52,6 @@ pub fn likely_loss(gym: Gym, schedule: Schedule) -> Int {
     if peak <= gym.limit_ppm { return 0 }
     (1_000_000 * class.people * (peak - gym.limit_ppm)).ceil_div(peak - gym.outdoor_ppm)
   })
-}
-
-pub fn with_people(take schedule: Schedule, at: Size, people: People) -> Schedule {
-  claim result.fan_starts == (old schedule).fan_starts
-  claim result.classes.size == (old schedule).classes.size
-  claim every other, class in (old schedule).classes {
-    result.classes[other] == if other == at { Class { ..class, people } } else { class }
-  }
-
-  schedule.classes[at].people = people
-  schedule
 }
 
 // One more person in any capped class would put the day over the limit. With sensors, so would any
@@ -80,7 +64,7 @@ spec fn is_full(plan: Plan, at: Int) -> Bool {
   people = plan.schedule.classes[at].people
   every more in people + 1..plan.request.booked.classes[at].people + 1 {
     if more == people + 1 or plan.request.gym.control is :sensors {
-      not day.passes(plan.request.gym, with_people(plan.schedule, at, more))
+      not day.passes(plan.request.gym, plan.schedule.with_people(at, more))
     }
   }
 }
@@ -104,7 +88,7 @@ spec fn is_full_within(plan: Plan, at: Int, reach: Int) -> Bool {
   people = plan.schedule.classes[at].people
   lost = plan.request.booked.classes[at].people - people
   every more in people + 1..people + min(lost, reach) + 1 {
-    not day.passes(plan.request.gym, with_people(plan.schedule, at, more))
+    not day.passes(plan.request.gym, plan.schedule.with_people(at, more))
   }
 }
 
@@ -137,10 +121,10 @@ fn raise_cap(edit plan: Plan, at: Size, reach: Int) -> Bool {
   for more in people + 1..people + min(lost, reach) + 1 {
     invariant identical(plan, old plan)
     invariant every tried in people + 1..more {
-      not day.passes(plan.request.gym, with_people(plan.schedule, at, tried))
+      not day.passes(plan.request.gym, plan.schedule.with_people(at, tried))
     }
 
-    fuller = with_people(plan.schedule, at, more)
+    fuller = plan.schedule.with_people(at, more)
     prove may_be_offered(plan.request, fuller.classes)
     if plan.adopt(fuller) { return true }
   }

@@ -13,7 +13,7 @@ test "with timers, every turnout below a cap passes too" (sketch: Sketch) {
   plan = cut_until_passing(request, request.booked)
   for at, class in plan.schedule.classes {
     for people in 0..class.people {
-      expect day.passes(request.gym, with_people(plan.schedule, at, people))
+      expect day.passes(request.gym, plan.schedule.with_people(at, people))
     }
   }
 }
@@ -52,7 +52,7 @@ test "of several turnouts that fail, all are found" {
   request = Request { gym: sketch.gym(), booked: sketch.schedule(), max_move: 0 }
   failing = List
     .filled_by(12, people => people)
-    .filter(people => not day.passes(request.gym, with_people(request.booked, 0, people)))
+    .filter(people => not day.passes(request.gym, request.booked.with_people(0, people)))
   expect failing == [2, 3, 4, 5, 6, 7, 8, 9]
   expect failing_turnouts(try Plan.of(request, request.booked), 0) == failing
 }

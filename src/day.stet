@@ -7,7 +7,7 @@ import ./building { Building }
 import ./clock { Minute }
 import ./equations { State, ppb_at, state_at }
 import ./fans { Control, Fan, Ppm, Run }
-import ./timetable { Changeover, Class, Hours, breath, breath_before }
+import ./timetable { Changeover, Class, Hours, People, breath, breath_before }
 
 // What a person who exhales one liter an hour adds in a minute.
 const amount_per_minute = air.amount_per_liter * air.steps_per_minute
@@ -29,6 +29,24 @@ pub fn Gym.label(self, class: Class) -> Text {
 
 // What a plan may change. `fan_starts` has a list for each fan, which applies under either control.
 pub data Schedule { classes: List<Class>, fan_starts: List<List<Run>> }
+
+// Changes the size of one class.
+pub fn Schedule.with_people(take self, at: Size, people: People) -> Schedule {
+  claim result.fan_starts == old @fan_starts
+  claim result.classes.size == old @classes.size
+  claim every other, class in old @classes {
+    result.classes[other] == if other == at { Class { ..class, people } } else { class }
+  }
+
+  @classes[at].people = people
+  self
+}
+
+// `sizes` has the people for each class.
+pub fn Schedule.with_class_sizes(take self, sizes: [People]) -> Schedule {
+  for at, people in sizes { @classes[at].people = people }
+  self
+}
 
 // One minute in one room, in parts per billion including outdoor air. `first` and `reading` are
 // from the start of the minute, and `peak` is the highest at any of its steps, both ends included.

@@ -198,7 +198,7 @@ fn is_one_short(request: Request, schedule: Schedule) -> Bool {
   List.filled_by(schedule.classes.size, at => at).any(at => {
     people = schedule.classes[at].people + 1
     people <= request.booked.classes[at].people
-      and day.passes(request.gym, caps.with_people(schedule, at, people))
+      and day.passes(request.gym, schedule.with_people(at, people))
   })
 }
 

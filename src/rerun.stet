@@ -50,7 +50,7 @@ pub fn Rerun.run_until(edit self, minute: Minute) {
 }
 
 // Changes the size of a class that hasn't begun.
-pub fn Rerun.set_people(edit self, at: Size, people: timetable.People) {
+pub fn Rerun.set_people(edit self, at: Size, people: People) {
   require @minute <= @schedule.classes[at].start
 
   claim @gym == old @gym and is_resized(old @schedule, @schedule, at, people)

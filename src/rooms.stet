@@ -233,7 +233,7 @@ pub fn cost_of(request: Request, schedule: Schedule, floors: [People]) -> Cost {
 }
 
 fn floor_excess(request: Request, schedule: Schedule, floors: [People]) -> i128 {
-  day.excess(request.gym, caps.with_all(schedule, floors))
+  day.excess(request.gym, schedule.with_class_sizes(floors))
 }
 
 // Makes the changes that lower the cost most, with every class full, until none helps. Unlike
@@ -350,7 +350,7 @@ fn with_one_more(request: Request, schedule: Schedule) -> Schedule? {
       if day.is_resized(schedule, fuller, at, people) { fuller == trial.schedule }
     }
 
-    if trial.passes() { return caps.with_people(schedule, at, people) }
+    if trial.passes() { return schedule.with_people(at, people) }
   }
 
   none

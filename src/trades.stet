@@ -163,7 +163,7 @@ fn make_on(edit plan: Plan, terms: Terms) -> Bool {
 fn with_both(take schedule: Schedule, a: Side, b: Side) -> Schedule {
   claim a.at == b.at or has_sizes(old schedule, result, a.at, a.people, b.at, b.people)
 
-  caps.with_people(caps.with_people(schedule, a.at, a.people), b.at, b.people)
+  schedule.with_people(a.at, a.people).with_people(b.at, b.people)
 }
 
 // Returns the giver and the taker of a trade that passes.

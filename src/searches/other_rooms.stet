@@ -105,7 +105,7 @@ fn search_with_floors(
   }
 
   floors = floors_of(in_place)
-  full = caps.with_all(boldest.schedule, request.booked.classes.map(class => class.people))
+  full = boldest.schedule.with_class_sizes(request.booked.classes.map(class => class.people))
   arranged = [
     rooms.arrange(request, full, floors, remedies),
     rooms.arrange(request, drafts.last_items(2)[0], floors, [:rooms]),
