@@ -1,6 +1,7 @@
 // Finds attendance caps.
 import ./day { Gym, Rerun, Schedule }
 import ./equations
+import ./halves { Floors }
 import ./plan { Plan, Request, has_same_rooms, keeps_seats_and_rooms, may_be_offered }
 import ./report
 import ./timetable { People }
@@ -11,15 +12,12 @@ pub fn cut_until_passing(request: Request, take draft: Schedule) -> Plan {
   claim result.request == request
   claim has_same_rooms(old draft.classes, result.schedule.classes)
 
-  cut = cut_no_lower(request.gym, draft, no_floors(request)) else panic("an empty gym passes")
+  cut = cut_no_lower(request.gym, draft, :no_floors) else panic("an empty gym passes")
   Plan.of(request, cut) else panic("a draft's timetable is one that's allowed")
 }
 
-// A class's floor is the fewest people that it may be cut to.
-pub fn no_floors(request: Request) -> List<People> { List.filled(request.booked.classes.size, 0) }
-
 // Cuts in the same way, and returns none if the day still fails with every class at its floor.
-pub fn cut_no_lower(gym: Gym, take draft: Schedule, floors: [People]) -> Schedule? {
+pub fn cut_no_lower(gym: Gym, take draft: Schedule, floors: Floors) -> Schedule? {
   claim if result is some(cut) { has_same_rooms(old draft.classes, cut.classes) }
 
   loop {
@@ -31,7 +29,7 @@ pub fn cut_no_lower(gym: Gym, take draft: Schedule, floors: [People]) -> Schedul
     peaks = draft.classes.map(class => report.peak_ppm(report.during(gym, outcome, class)))
     worst = try List
       .filled_by(peaks.size, at => at)
-      .filter(at => draft.classes[at].people > floors[at])
+      .filter(at => draft.classes[at].people > floors.of_class(at))
       .max_by(at => (peaks[at], -draft.classes[at].start))
     peak = peaks[worst]
     people = draft.classes[worst].people
@@ -39,7 +37,7 @@ pub fn cut_no_lower(gym: Gym, take draft: Schedule, floors: [People]) -> Schedul
     // Other classes may share the blame, so cut half of what would be needed if none did.
     over = peak - gym.limit_ppm
     share = if over > 0 { people * over / (peak - gym.outdoor_ppm) } else { 0 }
-    draft.classes[worst].people = max(people - max(share / 2, 1), floors[worst])
+    draft.classes[worst].people = max(people - max(share / 2, 1), floors.of_class(worst))
   }
 }
 

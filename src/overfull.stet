@@ -25,14 +25,14 @@ pub fn is_hopeless(gym: Gym, class: Class) -> Bool {
   var level = 0
 
   // No room is ever cleaner than outdoors.
-  proof floor_starts(gym, class)
+  proof bound_starts(gym, class)
   for minute in class.start..class.end() {
-    invariant is_floor(gym, class, minute, 0, level)
+    invariant is_lower_bound(gym, class, minute, 0, level)
 
     for step in 0..air.steps_per_minute {
-      invariant is_floor(gym, class, minute, step, level)
+      invariant is_lower_bound(gym, class, minute, step, level)
 
-      proof floor_rises(gym, class, minute, step, level)
+      proof bound_rises(gym, class, minute, step, level)
       level = ((capacity - drawn) * level + exhaled) / capacity
       if level > (gym.limit_ppm - gym.outdoor_ppm) * air.ppb_per_ppm { return true }
     }
@@ -42,7 +42,7 @@ pub fn is_hopeless(gym: Gym, class: Class) -> Bool {
 }
 
 // In any day that has this class, its room is at this level or worse after this step.
-spec fn is_floor(gym: Gym, class: Class, minute: Int, step: Int, level: Int) -> Bool {
+spec fn is_lower_bound(gym: Gym, class: Class, minute: Int, step: Int, level: Int) -> Bool {
   every schedule: Schedule {
     if schedule.classes.has(class) and gym.hours.opens <= class.start {
       level <= level_in(
@@ -54,8 +54,8 @@ spec fn is_floor(gym: Gym, class: Class, minute: Int, step: Int, level: Int) -> 
   }
 }
 
-proof fn floor_starts(gym: Gym, class: Class) {
-  claim is_floor(gym, class, class.start, 0, 0)
+proof fn bound_starts(gym: Gym, class: Class) {
+  claim is_lower_bound(gym, class, class.start, 0, 0)
 
   prove every schedule: Schedule {
     level_in(gym, state_at(gym, schedule, class.start - gym.hours.opens, 0).amounts, class.room)
@@ -65,16 +65,16 @@ proof fn floor_starts(gym: Gym, class: Class) {
   }
 }
 
-// One step of the best case leaves a floor for the next.
-proof fn floor_rises(gym: Gym, class: Class, minute: Int, step: Int, level: Int) {
+// One step of the best case leaves a lower bound for the next.
+proof fn bound_rises(gym: Gym, class: Class, minute: Int, step: Int, level: Int) {
   require class.room < gym.building.rooms.size
     and class.start <= minute < class.start + class.minutes
-  require step >= 0 and is_floor(gym, class, minute, step, level)
+  require step >= 0 and is_lower_bound(gym, class, minute, step, level)
 
   spec capacity = gym.building.rooms[class.room].volume * air.steps_per_hour
   spec exhaled = class.people * class.effort.liters_per_hour * air.amount_per_liter
   spec next = ((capacity - gym.building.most_outflow(class.room)) * level + exhaled) / capacity
-  claim is_floor(gym, class, minute, step + 1, next)
+  claim is_lower_bound(gym, class, minute, step + 1, next)
 
   prove every schedule: Schedule {
     if schedule.classes.has(class) and gym.hours.opens <= class.start {

@@ -6,8 +6,9 @@ import ./day { Rerun, Schedule }
 import ./equations
 import ./fan_starts
 import ./fans { Run }
+import ./halves { Floors }
 import ./plan { Plan, Remedy, Request, has_same_people, keeps_seats, may_be_offered, seated }
-import ./timetable { Class, People }
+import ./timetable { Class }
 import ./trades
 
 // Classes and rooms go by their positions.
@@ -220,20 +221,16 @@ fn fitted(request: Request, classes: [Class], change: Change) -> List<List<Class
 }
 
 // How far a day is over the limit with every class at its floor, and then the places that it's
-// likely to lose.
-pub data Cost { floor_excess: i128, loss: Int }
+// likely to lose, in millionths of a place.
+pub data Cost { floor_excess: i128, likely_loss: Int }
 
 pub Cost is Ordered
 
-pub fn cost_of(request: Request, schedule: Schedule, floors: [People]) -> Cost {
+pub fn cost_of(request: Request, schedule: Schedule, floors: Floors) -> Cost {
   Cost {
-    floor_excess: floor_excess(request, schedule, floors),
-    loss: caps.likely_loss(request.gym, schedule),
+    floor_excess: floors.excess(request.gym, schedule),
+    likely_loss: caps.likely_loss(request.gym, schedule),
   }
-}
-
-fn floor_excess(request: Request, schedule: Schedule, floors: [People]) -> i128 {
-  day.excess(request.gym, schedule.with_class_sizes(floors))
 }
 
 // Makes the changes that lower the cost most, with every class full, until none helps. Unlike
@@ -241,11 +238,11 @@ fn floor_excess(request: Request, schedule: Schedule, floors: [People]) -> i128 
 pub fn arrange(
   request: Request,
   take draft: Schedule,
-  floors: [People],
+  floors: Floors,
   remedies: [Remedy],
 ) -> Schedule {
   var least = cost_of(request, draft, floors)
-  while least.loss > 0 {
+  while least.likely_loss > 0 {
     all = changes(request, draft.classes)
     costs = parallel.map(all, change => {
       better_version(request, draft, change, least, floors, remedies)?.0 else least
@@ -271,14 +268,14 @@ fn better_version(
   draft: Schedule,
   change: Change,
   to_beat: Cost,
-  floors: [People],
+  floors: Floors,
   remedies: [Remedy],
 ) -> (Cost, Schedule)? {
   var least = to_beat, best: (Cost, Schedule)? = none
   for version in versions(request, draft, change, remedies) {
-    loss = caps.likely_loss(request.gym, version)
-    if least.floor_excess == 0 and loss >= least.loss { continue }
-    cost = Cost { floor_excess: floor_excess(request, version, floors), loss }
+    likely_loss = caps.likely_loss(request.gym, version)
+    if least.floor_excess == 0 and likely_loss >= least.likely_loss { continue }
+    cost = Cost { floor_excess: floors.excess(request.gym, version), likely_loss }
     if cost < least { (least, best) = (cost, some((cost, version))) }
   }
 

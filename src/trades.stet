@@ -3,6 +3,7 @@ import parallel
 import ./caps
 import ./day { Gym, Rerun, Schedule }
 import ./equations
+import ./halves { half_of_booking }
 import ./overfull
 import ./plan { Plan, keeps_seats_and_rooms }
 import ./timetable { Class, People }
@@ -217,10 +218,6 @@ fn find(plan: Plan, terms: Terms) -> (Side, Side)? {
   if find_pair(plan, givers, takers) is some(pair) { return pair }
   (taker, giver) = try find_pair(plan, takers, givers)
   (giver, taker)
-}
-
-fn half_of_booking(plan: Plan, at: Size) -> Int {
-  plan.request.booked.classes[at].people.ceil_div(2)
 }
 
 fn as_giver(plan: Plan, at: Size, terms: Terms) -> Side? {

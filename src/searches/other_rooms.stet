@@ -2,9 +2,9 @@
 import parallel
 import ../caps
 import ../day { Schedule }
+import ../halves { Floors }
 import ../plan { Plan, Remedy, Request, keeps_halves, loses_no_places, seated, seats_more }
 import ../rooms
-import ../timetable { People }
 import ./drafting { capped_to_pass, drafts_for }
 import ./settling { is_finished, settle }
 
@@ -31,13 +31,12 @@ pub fn search(
 
   // The breaks that suit the booked rooms can get in the way of a swap, so the draft before the
   // last is tried too. It loses a tie.
-  no_floors = caps.no_floors(request)
   arranged = drafts.last_items(2).reversed().filter_map(draft => {
-    schedule = rooms.arrange(request, draft, no_floors, remedies)
+    schedule = rooms.arrange(request, draft, :no_floors, remedies)
     if schedule == draft { none } else { schedule }
   })
 
-  if best_of(request, arranged, no_floors, in_place, remedies) is some(boldest) {
+  if best_of(request, arranged, :no_floors, in_place, remedies) is some(boldest) {
     if is_worth_keeping(boldest, in_place) { return boldest }
     if in_place is some(before)
         and search_with_floors(request, boldest, before, drafts, remedies) is some(plan)
@@ -60,31 +59,8 @@ pub fn is_worth_keeping(plan: Plan, in_place: Plan?) -> Bool {
 
   some(before) = in_place else return true
   gain = before.places_lost() - plan.places_lost()
-  keeps_floors(plan, before)
+  halves.keeps_floors(plan, before)
     and (gain > 0 or (gain == 0 and not has_room_changes(plan.request, plan.schedule)))
-}
-
-// The fewest that room changes may leave in each class: half of its booking, or what it has without
-// them if that's less.
-fn floors_of(in_place: Plan) -> List<People> {
-  List.filled_by(in_place.schedule.classes.size, at => {
-    min(
-      in_place.request.booked.classes[at].people.ceil_div(2),
-      in_place.schedule.classes[at].people,
-    )
-  })
-}
-
-fn keeps_floors(plan: Plan, in_place: Plan) -> Bool {
-  proved require plan.request == in_place.request
-
-  claim result == keeps_halves(plan.request, in_place.schedule, plan.schedule)
-
-  for at, floor in floors_of(in_place) {
-    if plan.schedule.classes[at].people < floor { return false }
-  }
-
-  true
 }
 
 // Searches again, with floors, after `boldest` took a class below its own. Beginning with that plan
@@ -104,7 +80,7 @@ fn search_with_floors(
     is_finished(request, plan, true) and seated(plan.schedule) > seated(in_place.schedule)
   }
 
-  floors = floors_of(in_place)
+  floors = halves.floors_of(in_place)
   full = boldest.schedule.with_class_sizes(request.booked.classes.map(class => class.people))
   arranged = [
     rooms.arrange(request, full, floors, remedies),
@@ -118,7 +94,7 @@ fn search_with_floors(
 fn best_of(
   request: Request,
   arranged: [Schedule],
-  floors: [People],
+  floors: Floors,
   in_place: Plan?,
   remedies: [Remedy],
 ) -> Plan? {
@@ -140,7 +116,7 @@ fn best_of(
 }
 
 // Returns none if the room changes aren't enough with the caps that are allowed.
-fn rearranged(request: Request, arranged: Schedule, floors: [People], remedies: [Remedy]) -> Plan? {
+fn rearranged(request: Request, arranged: Schedule, floors: Floors, remedies: [Remedy]) -> Plan? {
   from request
 
   claim if result is some(plan) { plan.request == request }
