@@ -1,6 +1,7 @@
 import ./drawn_gyms
 import ./gym_file { GymFile, Time }
 import ./loading
+import ./measures
 import ./plan { Remedy }
 import ./planner
 import ./saving
@@ -237,7 +238,7 @@ fn only_just_passing(take file: GymFile) -> GymFile {
   }
 
   (gym, booked) = loading.load(file)
-  peaks = day.run(gym, booked).rooms.map(samples => report.peak_ppm(samples))
+  peaks = day.run(gym, booked).rooms.map(samples => measures.peak_ppm(samples))
   file.limit_ppm = (peaks.max() else panic("there's a room")) + 1
   file
 }

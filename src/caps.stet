@@ -2,8 +2,8 @@
 import ./day { Gym, Rerun, Schedule }
 import ./equations
 import ./halves { Floors }
+import ./measures
 import ./plan { Plan, Request, has_same_rooms, keeps_seats_and_rooms, may_be_offered }
-import ./report
 import ./timetable { People }
 
 // Takes people out of whichever class has the worst air, until the day passes. That may take more
@@ -26,7 +26,7 @@ pub fn cut_no_lower(gym: Gym, take draft: Schedule, floors: Floors) -> Schedule?
 
     // The worst air is always in a room with people in it, since mixing only evens air out. Of two
     // classes with the same peak, the later may just have inherited it.
-    peaks = draft.classes.map(class => report.peak_ppm(report.during(gym, outcome, class)))
+    peaks = measures.class_peaks(gym, outcome, draft.classes)
     worst = try List
       .filled_by(peaks.size, at => at)
       .filter(at => draft.classes[at].people > floors.of_class(at))
@@ -44,12 +44,15 @@ pub fn cut_no_lower(gym: Gym, take draft: Schedule, floors: Floors) -> Schedule?
 // Estimates the places that caps would cost, in millionths, by cutting each class in proportion to
 // how far its air is over the limit. It's 0 just if the day passes.
 pub fn likely_loss(gym: Gym, schedule: Schedule) -> Int {
-  outcome = day.run(gym, schedule)
-  schedule.classes.sum(class => {
-    peak = report.peak_ppm(report.during(gym, outcome, class))
-    if peak <= gym.limit_ppm { return 0 }
-    (1_000_000 * class.people * (peak - gym.limit_ppm)).ceil_div(peak - gym.outdoor_ppm)
-  })
+  peaks = measures.class_peaks(gym, day.run(gym, schedule), schedule.classes)
+  var millionths = 0
+  for at, class in schedule.classes {
+    over = peaks[at] - gym.limit_ppm
+    if over <= 0 { continue }
+    millionths += (1_000_000 * class.people * over).ceil_div(peaks[at] - gym.outdoor_ppm)
+  }
+
+  millionths
 }
 
 // One more person in any capped class would put the day over the limit. With sensors, so would any

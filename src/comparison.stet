@@ -2,7 +2,7 @@
 import unicode
 import ./day { Day, Gym, Schedule }
 import ./fans { Control }
-import ./report
+import ./measures
 import ./timetable { Hours }
 
 // What a day comes to. A person-minute is one person in a class for a minute. `minutes_on` has an
@@ -24,7 +24,7 @@ fn totals(gym: Gym, schedule: Schedule, outcome: Day) -> Totals {
 
   Totals {
     stale_person_minutes: schedule.classes.sum(class => {
-      class.people * report.minutes_over(gym, report.during(gym, outcome, class))
+      class.people * measures.minutes_over(gym, measures.during(gym, outcome, class))
     }),
     minutes_on: stages.map(minutes => minutes.count(stage => stage > 0)),
     watt_minutes,
@@ -40,7 +40,12 @@ pub fn describe(gym: Gym, schedule: Schedule) -> Text {
   var rows: List<List<Text>> = [["", "Timers", "Sensors"]]
   for at, room in gym.building.rooms {
     rows.push(
-      row("{room.name}: peak ppm", timed, sensed, outcome => "{report.peak_ppm(outcome.rooms[at])}")
+      row(
+        "{room.name}: peak ppm",
+        timed,
+        sensed,
+        outcome => "{measures.peak_ppm(outcome.rooms[at])}",
+      )
     )
   }
 

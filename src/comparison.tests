@@ -67,7 +67,7 @@ test "for any gym file, the fans' figures are for 24 hours and the air's are for
     open = day.run(loading.load(file).0, schedule)
     for at, samples in open.rooms {
       expect figures(printed, "{file.rooms[at].name}: peak ppm")[column]
-        == "{report.peak_ppm(samples)}"
+        == "{measures.peak_ppm(samples)}"
     }
 
     both_pass = both_pass and open.is_within(file.limit_ppm)

@@ -2,7 +2,7 @@
 import csv
 import ./clock
 import ./day { Day, Gym }
-import ./report
+import ./measures
 
 // Each row has the air, the sensors and the fans at the start of a minute.
 pub fn to_csv(gym: Gym, outcome: Day) -> Text {
@@ -20,8 +20,8 @@ pub fn to_csv(gym: Gym, outcome: Day) -> Text {
     writer.write_cell(clock.show(gym.hours.opens + elapsed))
     for at, room in gym.building.rooms {
       sample = outcome.rooms[at][elapsed]
-      writer.write_cell("{report.ppm(sample.first)}")
-      if room.sensor_lag is not none { writer.write_cell("{report.ppm(sample.reading)}") }
+      writer.write_cell("{measures.ppm(sample.first)}")
+      if room.sensor_lag is not none { writer.write_cell("{measures.ppm(sample.reading)}") }
     }
 
     for stages in outcome.stages { writer.write_cell("{stages[elapsed]}") }

@@ -1,6 +1,6 @@
 import ./drawn_gyms
 import ./loading
-import ./report
+import ./measures
 import ./samples { Booking, Sketch }
 
 test "a sealed room is only hopeless past the limit" {
@@ -22,7 +22,7 @@ test "no limit that a day keeps makes one of its classes hopeless" (seed: u64) {
   (gym, schedule) = loading.load(drawn_gyms.draw(seed))
   outcome = day.run(gym, schedule)
   for class in schedule.classes {
-    limit_ppm = report.peak_ppm(outcome.rooms[class.room])
+    limit_ppm = measures.peak_ppm(outcome.rooms[class.room])
     expect not is_hopeless(Gym { ..gym, limit_ppm }, class)
   }
 }

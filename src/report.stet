@@ -1,29 +1,9 @@
 // Describes a simulated day for the manager.
 import unicode
-import ./air
 import ./clock
-import ./day { Day, Gym, Sample, Schedule }
+import ./day { Day, Gym, Schedule }
+import ./measures { during, minutes_over, peak_ppm, ppm }
 import ./timetable { Class, Hours }
-
-// Rounds up, so that a figure is above the limit exactly when the air is.
-pub fn ppm(ppb: Int) -> Int {
-  claim every limit: Int { (result > limit) == (ppb > limit * 1000) }
-
-  ppb.ceil_div(air.ppb_per_ppm)
-}
-
-pub fn peak_ppm(samples: [Sample]) -> Int {
-  ppm(samples.map(sample => sample.peak).max() else panic("a day or a class has a minute"))
-}
-
-pub fn minutes_over(gym: Gym, samples: [Sample]) -> Int {
-  samples.count(sample => sample.is_over(gym.limit_ppm))
-}
-
-// Returns the air in a class's room while it runs.
-pub fn during(gym: Gym, outcome: Day, class: Class) -> [Sample] {
-  outcome.rooms[class.room][class.start - gym.hours.opens..class.end() - gym.hours.opens]
-}
 
 pub fn in_time_order(classes: [Class]) -> List<Class> {
   classes.sorted_by(class => (class.start, class.room))
