@@ -148,18 +148,11 @@ pub fn failing_turnouts(plan: Plan, at: Size) -> List<People> {
   var failing = List<People>()
   if plan.request.gym.control is :timers { return failing }
   var rerun = Rerun.new(plan.request.gym, plan.schedule)
-  rerun.run_until(plan.schedule.classes[at].start)
   for people in 0..plan.schedule.classes[at].people {
     invariant every turnout in failing { turnout < people }
     invariant names_those_that_fail(plan, at, failing, people)
 
-    var trial = copy rerun
-    trial.set_people(at, people)
-    prove every other: Schedule {
-      if day.is_resized(plan.schedule, other, at, people) { other == trial.schedule }
-    }
-
-    if not trial.passes() { failing.push(people) }
+    if not rerun.passes_with(at, people) { failing.push(people) }
   }
 
   failing

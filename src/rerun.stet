@@ -111,3 +111,23 @@ pub fn Rerun.passes(take self) -> Bool {
   @run_until(@gym.hours.closes)
   not @is_over
 }
+
+// Returns true if the day passes with this many people in a class that hasn't begun. The rerun only
+// goes on until that class starts, so it can try other numbers, and then later classes.
+pub fn Rerun.passes_with(edit self, at: Size, people: People) -> Bool {
+  claim @gym == old @gym and @schedule == old @schedule
+  claim every resized: Schedule {
+    if is_resized(@schedule, resized, at, people) {
+      result == equations.stays_within_limit(@gym, resized)
+    }
+  }
+
+  @run_until(@schedule.classes[at].start)
+  var trial = copy self
+  trial.set_people(at, people)
+  prove every resized: Schedule {
+    if is_resized(@schedule, resized, at, people) { resized == trial.schedule }
+  }
+
+  trial.passes()
+}

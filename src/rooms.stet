@@ -340,14 +340,7 @@ fn with_one_more(request: Request, schedule: Schedule) -> Schedule? {
 
     people = classes[at].people + 1
     if people > request.booked.classes[at].people { continue }
-    rerun.run_until(classes[at].start)
-    var trial = copy rerun
-    trial.set_people(at, people)
-    prove every fuller: Schedule {
-      if day.is_resized(schedule, fuller, at, people) { fuller == trial.schedule }
-    }
-
-    if trial.passes() { return schedule.with_people(at, people) }
+    if rerun.passes_with(at, people) { return schedule.with_people(at, people) }
   }
 
   none

@@ -288,16 +288,7 @@ fn find_second(take rerun: Rerun, first: Side, seconds: [Side]) -> Side? {
   for second in seconds {
     start = rerun.schedule.classes[second.at].start
     if (start, second.at) <= (rerun.schedule.classes[first.at].start, first.at) { continue }
-    rerun.run_until(start)
-    var trial = copy rerun
-    trial.set_people(second.at, second.people)
-    prove every other: Schedule {
-      if has_sizes(old rerun.schedule, other, first.at, first.people, second.at, second.people) {
-        other == trial.schedule
-      }
-    }
-
-    if trial.passes() { return second }
+    if rerun.passes_with(second.at, second.people) { return second }
   }
 
   none
