@@ -1,10 +1,10 @@
 // Words a plan for the manager.
 import parallel
-import ./caps
 import ./clock
 import ./plan { Plan }
 import ./report
 import ./timetable { People }
+import ./turnouts { failing_turnouts }
 
 pub fn describe(plan: Plan) -> Text {
   warnings = section("Careful", warning_lines(plan))
@@ -88,9 +88,9 @@ fn cap_lines(plan: Plan) -> List<Text> {
 
 // The day may count on any class to trip a sensor, whether or not it's capped.
 fn warning_lines(plan: Plan) -> List<Text> {
-  turnouts = parallel.filled_by(plan.schedule.classes.size, at => caps.failing_turnouts(plan, at))
+  by_class = parallel.filled_by(plan.schedule.classes.size, at => failing_turnouts(plan, at))
   var lines = List<Text>()
-  for at, failing in turnouts {
+  for at, failing in by_class {
     if failing.is_empty() { continue }
     turnout = "a turnout of {in_ranges(failing)} for {class_label(plan, at)}"
     lines.push("With {turnout}, the fans react differently and the day fails.")
