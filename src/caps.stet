@@ -39,20 +39,6 @@ pub fn cut_no_lower(gym: Gym, take draft: Schedule, floors: Floors) -> Schedule?
   }
 }
 
-// Estimates the places that caps would cost, in millionths, by cutting each class in proportion to
-// how far its air is over the limit. It's 0 just if the day passes.
-pub fn likely_loss(gym: Gym, schedule: Schedule) -> Int {
-  peaks = measures.class_peaks(gym, day.run(gym, schedule), schedule.classes)
-  var millionths = 0
-  for at, class in schedule.classes {
-    over = peaks[at] - gym.limit_ppm
-    if over <= 0 { continue }
-    millionths += (1_000_000 * class.people * over).ceil_div(peaks[at] - gym.outdoor_ppm)
-  }
-
-  millionths
-}
-
 // One more person in any capped class would put the day over the limit. With sensors, so would any
 // larger number that was booked.
 pub spec fn has_no_spare_place(plan: Plan) -> Bool {

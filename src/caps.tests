@@ -28,8 +28,3 @@ test "with timers, so does any mix of smaller turnouts, in any gym file" (seed: 
 
   expect day.passes(gym, schedule)
 }
-
-test "no loss is likely just if the day passes" (seed: u64) {
-  (gym, booked) = loading.load(drawn_gyms.draw(seed))
-  expect (likely_loss(gym, booked) == 0) == day.passes(gym, booked)
-}

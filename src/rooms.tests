@@ -332,3 +332,8 @@ test "classes that aren't on together swap too, when neither could share the oth
   expect outline(planned(two_studios([early, late]), [:rooms]))
     == "12 at 10:00 in Main, 12 at 11:00 in Small"
 }
+
+test "no loss is likely just if the day passes" (seed: u64) {
+  (gym, booked) = loading.load(drawn_gyms.draw(seed))
+  expect (likely_loss(gym, booked) == 0) == day.passes(gym, booked)
+}
