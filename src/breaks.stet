@@ -106,21 +106,9 @@ fn moved_alone(request: Request, schedule: Schedule, at: Size, minutes: Int) -> 
 pub fn spread(request: Request, take draft: Schedule) -> Schedule {
   claim has_same_rooms(old draft.classes, result.classes)
 
-  var least = day.excess(request.gym, draft)
-  loop {
-    before = least
-    for at in 0..draft.classes.size {
-      if least == 0 { return draft }
-      timetables = moves_up_to(2 * request.max_move)
-        .filter_map(minutes => pushed(request, draft.classes, at, minutes, minutes.sign()))
-        .filter(moved => request.allows(moved))
-      trials = timetables.map(classes => Schedule { classes, fan_starts: copy draft.fan_starts })
-      (best, excess) = freshest(request, trials) else continue
-      if excess < least { (draft, least) = (copy trials[best], excess) }
-    }
-
-    if least == before { return draft }
-  }
+  var excess = day.excess(request.gym, draft)
+  while move_each(request, edit draft, edit excess, :keeping_order) {}
+  draft
 }
 
 // Takes each class in turn past others, to the free time that helps the air most. `spread` has
@@ -128,33 +116,64 @@ pub fn spread(request: Request, take draft: Schedule) -> Schedule {
 pub fn reorder(request: Request, take draft: Schedule) -> Schedule {
   claim has_same_rooms(old draft.classes, result.classes)
 
-  var least = day.excess(request.gym, draft)
-  for at, booked in request.booked.classes {
-    free = moves_up_to(request.max_move)
-      .filter(minutes => goes_past_another(draft.classes, at, booked.start + minutes))
-      .filter_map(minutes => moved_alone(request, draft, at, minutes))
+  var excess = day.excess(request.gym, draft)
+  _ = move_each(request, edit draft, edit excess, :past_others)
+  draft
+}
 
-    // A quiet afternoon has many times that are much alike, so those are sampled. The stride is
-    // odd, since later and earlier times take turns.
-    stride = 1 + 2 * (free.size / 24)
-    trials = free.chunks(stride).map(times => copy times[times.size - 1])
-    (best, excess) = freshest(request, trials) else continue
-    if excess < least { (draft, least) = (copy trials[best], excess) }
+type Moves = keeping_order | past_others
+
+// One round, in which each class makes the move that lowers `excess`, the draft's, the most. The
+// first wins a tie. Returns true if any class moved.
+fn move_each(request: Request, edit draft: Schedule, edit excess: i128, moves: Moves) -> Bool {
+  claim has_same_rooms(old draft.classes, draft.classes)
+
+  before = excess
+  for at in 0..draft.classes.size {
+    if excess == 0 { break }
+    trials = match moves {
+      :keeping_order => moves_keeping_order(request, draft, at)
+      :past_others => moves_past_others(request, draft, at)
+    }
+
+    excesses = parallel.map(trials, trial => day.excess(request.gym, trial))
+    best = excesses.find_min_by(amount => amount) else continue
+    if excesses[best] < excess { (draft, excess) = (copy trials[best], excesses[best]) }
   }
 
-  draft
+  excess < before
+}
+
+// Returns the draft with each move of one class that's allowed, and that pushes others along.
+fn moves_keeping_order(request: Request, draft: Schedule, at: Size) -> List<Schedule> {
+  claim every trial in result { has_same_rooms(draft.classes, trial.classes) }
+
+  // These are from the class's time in the draft. It may already be `max_move` to one side of its
+  // booked time, and so twice that from the furthest time on the other.
+  moves_up_to(2 * request.max_move)
+    .filter_map(minutes => pushed(request, draft.classes, at, minutes, minutes.sign()))
+    .filter(moved => request.allows(moved))
+    .map(classes => Schedule { classes, fan_starts: copy draft.fan_starts })
+}
+
+// Returns the draft with one class at free times that lie beyond another class.
+fn moves_past_others(request: Request, draft: Schedule, at: Size) -> List<Schedule> {
+  claim every trial in result { has_same_rooms(draft.classes, trial.classes) }
+
+  booked_start = request.booked.classes[at].start
+  free = moves_up_to(request.max_move)
+    .filter(minutes => goes_past_another(draft.classes, at, booked_start + minutes))
+    .filter_map(minutes => moved_alone(request, draft, at, minutes))
+
+  // A quiet afternoon has many times that are much alike, so those are sampled. The stride is odd,
+  // since later and earlier times take turns.
+  stride = 1 + 2 * (free.size / 24)
+  free.chunks(stride).map(times => copy times[times.size - 1])
 }
 
 // Short moves come first, so that they win a tie.
 fn moves_up_to(minutes: Int) -> List<Int> {
   List.filled_by(minutes / grid, at => (at + 1) * grid).flat_map(distance => [distance, -distance])
-}
-
-// Returns the position of the first trial with the least excess, and that excess.
-fn freshest(request: Request, trials: [Schedule]) -> (Size, i128)? {
-  excesses = parallel.map(trials, trial => day.excess(request.gym, trial))
-  best = try excesses.find_min_by(excess => excess)
-  (best, excesses[best])
 }
 
 fn goes_past_another(classes: [Class], at: Size, start: Int) -> Bool {
