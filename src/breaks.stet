@@ -6,7 +6,6 @@ import ./equations
 import ./plan {
   Plan, Request, has_same_people, has_same_rooms, keeps_seats_and_rooms, may_be_offered,
 }
-import ./time_clocks
 import ./timetable { Class }
 import ./trades
 
@@ -38,20 +37,6 @@ spec fn is_moved(was: Schedule, now: Schedule, at: Int, minutes: Int) -> Bool {
       class == (Class { ..was.classes[other], start: class.start })
         and class.start == was.classes[other].start + if other == at { minutes } else { 0 }
     }
-}
-
-pub proof fn clocks_change_no_move(request: Request, unclocked: Request) {
-  require unclocked.booked == request.booked and unclocked.max_move == request.max_move
-  require time_clocks.is_without_clocks(request.gym, unclocked.gym)
-
-  claim if has_no_single_move(unclocked) { has_no_single_move(request) }
-
-  prove every trial: Schedule {
-    equations.stays_within_limit(unclocked.gym, trial)
-      == equations.stays_within_limit(request.gym, trial)
-  } by {
-    time_clocks.passes_alike(request.gym, unclocked.gym, trial)
-  }
 }
 
 // Returns the shortest move of one class that seats everyone, whichever classes it goes past.

@@ -41,7 +41,7 @@ pub fn suggest(request: Request, remedies: [Remedy]) -> Plan? {
   unclocked = Request { ..copy request, gym: time_clocks.removed_from(request.gym) }
 
   // Clocks make no difference to a move, so one that seats everyone is found without them.
-  proof breaks.clocks_change_no_move(request, unclocked)
+  proof time_clocks.clocks_change_no_move(request, unclocked)
   clock_marks.search(request, search_without_clocks(unclocked, remedies), remedies)
 }
 

@@ -1,5 +1,6 @@
 // Fans on time clocks, which can only start and stop on the clock's marks.
 import ./air
+import ./breaks
 import ./building { Building }
 import ./day { Gym, Schedule }
 import ./equations { state_at }
@@ -28,8 +29,23 @@ pub spec fn is_without_clocks(gym: Gym, unclocked: Gym) -> Bool {
     }
 }
 
+// A move that seats everyone does so without the clocks too.
+pub proof fn clocks_change_no_move(request: Request, unclocked: Request) {
+  require unclocked.booked == request.booked and unclocked.max_move == request.max_move
+  require is_without_clocks(request.gym, unclocked.gym)
+
+  claim if breaks.has_no_single_move(unclocked) { breaks.has_no_single_move(request) }
+
+  prove every trial: Schedule {
+    equations.stays_within_limit(unclocked.gym, trial)
+      == equations.stays_within_limit(request.gym, trial)
+  } by {
+    passes_alike(request.gym, unclocked.gym, trial)
+  }
+}
+
 // A clock only limits which starts may be suggested. It has no part in how a day runs.
-pub proof fn passes_alike(gym: Gym, unclocked: Gym, schedule: Schedule) {
+proof fn passes_alike(gym: Gym, unclocked: Gym, schedule: Schedule) {
   require is_without_clocks(gym, unclocked)
 
   claim equations.stays_within_limit(unclocked, schedule)
