@@ -1,3 +1,4 @@
+import ./day
 import ./drawn_gyms
 import ./gym_file { GymFile, Time }
 import ./loading
@@ -6,7 +7,7 @@ import ./plan { Remedy }
 import ./planner
 import ./saving
 import ./samples { Booking, Sketch }
-import ./day
+import ./test_files { passes, request_for }
 
 const capped_with_warning = """
   Attendance caps
@@ -21,7 +22,7 @@ const capped_with_warning = """
 test "a cap comes with a warning if a smaller turnout fails" {
   bookings: List<Booking> = [Booking { people: 9 }, Booking { people: 10, gap: 15, minutes: 10 }]
   sketch = Sketch { door: 0, control: :sensors, limit: 1300, bookings }
-  request = plan.Request { gym: sketch.gym(), booked: sketch.schedule(), max_move: 0 }
+  request = sketch.request(max_move: 0)
   capped = try Plan.of(request, request.booked.with_people(0, 2))
   expect describe(capped).starts_with(capped_with_warning)
 }
@@ -36,9 +37,8 @@ test "turnouts that are in a row make a range, and the last item follows an or" 
 test "the warning goes with its own class, wherever that's listed" {
   bookings: List<Booking> = [Booking { people: 9 }, Booking { people: 10, gap: 15, minutes: 10 }]
   sketch = Sketch { door: 0, control: :sensors, limit: 1300, bookings }
-  var booked = sketch.schedule()
-  booked.classes.reverse()
-  request = plan.Request { gym: sketch.gym(), booked, max_move: 0 }
+  var request = sketch.request(max_move: 0)
+  request.booked.classes.reverse()
   capped = try Plan.of(request, request.booked.with_people(1, 2))
   expect describe(capped).starts_with(capped_with_warning)
 }
@@ -48,7 +48,7 @@ test "a class that isn't capped gets the warning too" {
   first = Booking { minutes: 20, people: 13, effort: :light }
   bookings: List<Booking> = [first, Booking { minutes: 20, people: 12 }]
   sketch = Sketch { door: 0, control: :sensors, limit: 1400, bookings }
-  request = plan.Request { gym: sketch.gym(), booked: sketch.schedule(), max_move: 30 }
+  request = sketch.request(max_move: 30)
   found = try planner.suggest(request, Remedy.all)
   expect found.places_lost() == 0
   expect not day.passes(request.gym, found.schedule.with_people(0, 12))
@@ -58,7 +58,7 @@ test "a class that isn't capped gets the warning too" {
 test "so does a day that needs no change" {
   bookings: List<Booking> = [Booking { people: 2 }, Booking { people: 10, gap: 15, minutes: 10 }]
   sketch = Sketch { door: 0, control: :sensors, limit: 1300, bookings }
-  request = plan.Request { gym: sketch.gym(), booked: sketch.schedule(), max_move: 0 }
+  request = sketch.request(max_move: 0)
   advice = describe(try planner.suggest(request, Remedy.all))
   expect advice.starts_with("Nothing needs to change.") and advice.contains("turnout of 1")
 }
@@ -66,9 +66,8 @@ test "so does a day that needs no change" {
 test "classes with one name are told apart by their rooms and their booked times" {
   bookings: List<Booking> = [Booking {}, Booking {}, Booking { is_next_door: true }]
   sketch = Sketch { studio: 300, next_door: 300, door: 900, leak: 900, limit: 3000, bookings }
-  var booked = sketch.schedule()
-  for edit class in booked.classes { class.name = "Spin" }
-  request = plan.Request { gym: sketch.gym(), booked, max_move: 30 }
+  var request = sketch.request(max_move: 30)
+  for edit class in request.booked.classes { class.name = "Spin" }
 
   // The first class takes the second's time, and leaves its own to the one next door.
   var schedule = request.booked.with_people(0, 4).with_people(2, 5)
@@ -87,9 +86,8 @@ test "classes with one name are told apart by their rooms and their booked times
 
 test "a class that changes rooms is named as booked, with where it is now" {
   sketch = Sketch { next_door: 300, limit: 3000, bookings: [Booking {}] }
-  var booked = sketch.schedule()
-  booked.classes[0].usable_rooms = [true, true]
-  request = plan.Request { gym: sketch.gym(), booked, max_move: 30 }
+  var request = sketch.request(max_move: 30)
+  request.booked.classes[0].usable_rooms = [true, true]
   var schedule = request.booked.with_people(0, 4)
   schedule.classes[0].room = 1
   (start, now) = each((610, `(now in "Next door")`), (620, `(now at 10:20 in "Next door")`))
@@ -171,19 +169,13 @@ fn followed(written: GymFile, advice: Str) -> GymFile {
   file
 }
 
-fn passes(file: GymFile) -> Bool {
-  (gym, schedule) = loading.load(file)
-  day.passes(gym, schedule)
-}
-
 test "following the printed advice for any gym file gives the saved file, which passes" (
   seed: u64,
   without: Remedy?,
 ) {
   set_time_limit(120s)
   written = if each(false, true) { drawn_gyms.draw_flexible(seed) } else { drawn_gyms.draw(seed) }
-  (gym, booked) = loading.load(written)
-  request = plan.Request { gym, booked, max_move: 15 }
+  request = request_for(written, max_move: 15)
   remedies = Remedy.all.filter(remedy => remedy is :caps or without != remedy)
   found = try planner.suggest(request, remedies)
   revised = followed(written, describe(found))
@@ -214,8 +206,7 @@ test "following the printed advice for any gym file gives the saved file, which 
 test "so does following it for fans on clocks" (seed: u64) {
   set_time_limit(120s)
   written = drawn_gyms.draw_clocked(seed)
-  (gym, booked) = loading.load(written)
-  request = plan.Request { gym, booked, max_move: 15 }
+  request = request_for(written, max_move: 15)
   found = try planner.suggest(request, Remedy.all)
   revised = followed(written, describe(found))
   expect revised == gym_file.parse(saving.revised(written, found).to_text())
@@ -247,8 +238,7 @@ test "the warnings for any gym file name all the turnouts that fail, and no othe
   set_time_limit(120s)
   drawn = GymFile { ..drawn_gyms.draw(seed), control: :sensors }
   written = if each(false, true) { only_just_passing(drawn) } else { drawn }
-  (gym, booked) = loading.load(written)
-  request = plan.Request { gym, booked, max_move: 0 }
+  request = request_for(written, max_move: 0)
   found = try planner.suggest(request, Remedy.all)
   revised = saving.revised(written, found)
   var failing = List<(Int, Int)>()

@@ -15,10 +15,9 @@ fn starts_after(
     Booking { gap: 12 },
     Booking { is_next_door: true },
   ]
-  sketch = Sketch { bookings }
-  var booked = sketch.schedule()
-  for class in taught { booked.classes[class].instructor = "ana" }
-  request = Request { gym: day.Gym { ..sketch.gym(), changeover }, booked, max_move: 0 }
+  var request = Sketch { bookings }.request(max_move: 0)
+  request.gym.changeover = changeover
+  for class in taught { request.booked.classes[class].instructor = "ana" }
   moved = try pushed(request, request.booked.classes, at, minutes, minutes.sign())
   moved.map(class => Int(class.start))
 }
@@ -44,7 +43,7 @@ test "a push passes from an instructor to a room, and from a room to an instruct
 test "a trade that one undone move opens is made before the next move is undone" {
   // Back to back, these seat 10 and 8. A break of 15 minutes seats them all.
   sketch = Sketch { door: 0, limit: 1950, bookings: [Booking {}, Booking {}] }
-  var request = Request { gym: sketch.gym(), booked: sketch.schedule(), max_move: 15 }
+  var request = sketch.request(max_move: 15)
   request.booked.fan_starts[0].push(Run { from: 600, until: 750, stage: 1 })
   var schedule = request.booked
   for edit class in schedule.classes { class.start += 15 }

@@ -5,7 +5,8 @@ import ./samples { Booking, Sketch }
 // A class in the studio from 10:10 until 10:40, and two fans. Only the second one watches it.
 fn watched_class(control: Control) -> Request {
   sketch = Sketch { control, limit: 3000, bookings: [Booking { people: 5 }] }
-  var gym = sketch.gym()
+  var request = sketch.request(max_move: 0)
+  edit gym = request.gym
   roof = copy gym.building.fans[0]
   some(controller) = roof.controller else panic("a sketch's fan has a sensor")
   other = Fan { ..roof, controller: Controller { ..controller, rooms: [1] } }
@@ -16,7 +17,8 @@ fn watched_class(control: Control) -> Request {
     panic("a sketch's flows balance")
   }
 
-  Request { gym, booked: Schedule { ..sketch.schedule(), fan_starts: [[], []] }, max_move: 0 }
+  request.booked.fan_starts = [[], []]
+  request
 }
 
 const all_day = Run { from: 600, until: 750, stage: 2 }
@@ -38,7 +40,7 @@ test "a start is slowed to a lower stage if that will do" {
   // A run of five minutes can't be shortened. The class adds 450 ppm with no fan, and 398 in
   // stage 1.
   sketch = Sketch { door: 0, limit: 800, bookings: [Booking { minutes: 5 }] }
-  request = Request { gym: sketch.gym(), booked: sketch.schedule(), max_move: 0 }
+  request = sketch.request(max_move: 0)
   fast = Run { from: 610, until: 615, stage: 2 }
   var plan = try Plan.of(request, Schedule { ..request.booked, fan_starts: [[fast]] })
   expect trim(edit plan)
@@ -50,8 +52,8 @@ test "the manager's own short pause isn't filled in" {
     Run { from: 600, until: 605, stage: 1 },
     Run { from: 615, until: 620, stage: 1 },
   ]
-  booked = Schedule { classes: [], fan_starts: [own] }
-  request = Request { gym: Sketch {}.gym(), booked, max_move: 0 }
+  var request = Sketch {}.request(max_move: 0)
+  request.booked.fan_starts = [own]
   var plan = try Plan.of(request, Schedule { classes: [], fan_starts: [own + [all_day]] })
   while trim(edit plan) {}
   expect plan.schedule == request.booked
@@ -70,7 +72,8 @@ test "a fan on a clock is run all day, and then trimmed, from mark to mark" {
   // The class adds 72 ppm a minute, so it needs the fan from 10:25 until it ends at 10:40.
   sketch = Sketch { door: 0, fan: 900, bookings: [Booking { people: 8 }] }
   (step, from, until) = each((5, 625, 640), (20, 620, 640), (60, 600, 660))
-  request = Request { gym: sketch.gym_with_clock(step), booked: sketch.schedule(), max_move: 0 }
+  var request = sketch.request(max_move: 0)
+  request.gym = sketch.gym_with_clock(step)
   draft = run_all_day(request.gym, request.booked)
   expect draft.fan_starts == [[Run { from: 600, until: 750.round_up(step), stage: 1 }]]
   var plan = try Plan.of(request, draft)

@@ -8,7 +8,7 @@ fn two_classes() -> Request {
     bookings: [Booking { people: 4, is_fixed: true }, Booking { people: 4, gap: 10 }],
   }
 
-  Request { gym: sketch.gym(), booked: sketch.schedule(), max_move: 15 }
+  sketch.request(max_move: 15)
 }
 
 fn is_adopted(change: fn(edit List<Class>)) -> Bool {
@@ -58,8 +58,9 @@ test "a plan may only add fan starts, and only ones that the fan can make" {
 
 test "an added start has to be on its clock's marks, and the manager's own needn't be" {
   own = Run { from: 601, until: 607, stage: 1 }
-  booked = Schedule { classes: [], fan_starts: [[own]] }
-  request = Request { gym: Sketch {}.gym_with_clock(20), booked, max_move: 0 }
+  var request = Sketch {}.request(max_move: 0)
+  request.gym = Sketch {}.gym_with_clock(20)
+  request.booked.fan_starts = [[own]]
   (from, until) = (each(620, 630), each(660, 675))
   schedule = Schedule { classes: [], fan_starts: [[own, Run { from, until, stage: 1 }]] }
   expect (Plan.of(request, schedule) is not none) == (from == 620 and until == 660)
@@ -73,11 +74,11 @@ test "a day that's over the limit isn't a plan" {
 
 // Takes a second class that's booked this long after the first, and tries it at another distance.
 fn allows_gap(second: Booking, instructor: Text?, gap: Int) -> Bool {
-  sketch = Sketch { bookings: [Booking {}, second] }
-  var booked = sketch.schedule()
+  var request = Sketch { bookings: [Booking {}, second] }.request(max_move: 30)
+  request.gym.changeover = 10
+  edit booked = request.booked
   booked.classes[1].start = 640 + second.gap
   for edit class in booked.classes { class.instructor = instructor }
-  request = Request { gym: Gym { ..sketch.gym(), changeover: 10 }, booked, max_move: 30 }
   var classes = copy request.booked.classes
   classes[1].start = 640 + gap
   request.allows(classes)
@@ -107,11 +108,12 @@ test "a class may only change to a listed room, and only if it isn't fixed" {
 
 test "classes that only come to share a room need the whole changeover, unless they shared an instructor" {
   instructor = each<Text?>(none, "ana")
-  sketch = Sketch { bookings: [Booking {}, Booking { is_next_door: true }] }
-  var booked = sketch.schedule()
+  var request =
+    Sketch { bookings: [Booking {}, Booking { is_next_door: true }] }.request(max_move: 30)
+  request.gym.changeover = 10
+  edit booked = request.booked
   booked.classes[1] = Class { ..booked.classes[1], start: 645, usable_rooms: [true, true] }
   for edit class in booked.classes { class.instructor = instructor }
-  request = Request { gym: Gym { ..sketch.gym(), changeover: 10 }, booked, max_move: 30 }
   var classes = copy request.booked.classes
   classes[1].room = 0
   expect request.allows(classes) == (instructor is not none)

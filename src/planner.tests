@@ -1,10 +1,8 @@
 import ./day { Schedule }
 import ./drawn_gyms
 import ./fans { Run }
-import ./loading
 import ./samples { Booking, Sketch }
-
-fn Sketch.request(self) -> Request { Request { gym: @gym(), booked: @schedule(), max_move: 20 } }
+import ./test_files { request_for }
 
 fn planned(request: Request, remedies: [Remedy] = Remedy.all) -> Schedule {
   (suggest(request, remedies) else panic("there's a plan")).schedule
@@ -166,9 +164,8 @@ test "of the single moves past another class that seat everyone, the shortest is
     Booking { minutes: 10, people: 0, is_fixed: true },
   ]
 
-  var request = Sketch { door: 0, limit: 1950, bookings }.request()
+  var request = Sketch { door: 0, limit: 1950, bookings }.request(max_move: 120)
   request.booked.fan_starts[0].push(Run { from: 600, until: 750, stage: 1 })
-  request.max_move = 120
   expect starts(planned(request, [:breaks])) == [610, 665, 650]
 }
 
@@ -208,10 +205,9 @@ test "with clocks, any gym file gets the plan without them, widened, unless that
 ) {
   set_time_limit(120s)
   var written = drawn_gyms.draw_clocked(seed)
-  (gym, booked) = loading.load(written)
-  request = Request { gym, booked, max_move: 15 }
+  request = request_for(written, max_move: 15)
   for edit fan in written.fans { fan.clock_step_minutes = none }
-  unclocked = Request { ..copy request, gym: loading.load(written).0 }
+  unclocked = request_for(written, max_move: 15)
   remedies =
     Remedy.all.filter(remedy => remedy is :fans or not (remedy is :rooms or without.has(remedy)))
   exact = suggest(unclocked, remedies) else return
@@ -267,8 +263,8 @@ test "nobody is turned away if moving one class would seat everyone" (
   without: Set<Remedy>,
 ) {
   set_time_limit(120s)
-  request = Sketch { ..sketch, bookings: copy bookings[..] }.request()
-  check_best_move(Request { ..request, max_move: 120 }, without)
+  request = Sketch { ..sketch, bookings: copy bookings[..] }.request(max_move: 120)
+  check_best_move(request, without)
 }
 
 test "nor in any gym file, with instructors, other rooms and clocks" (
@@ -277,6 +273,5 @@ test "nor in any gym file, with instructors, other rooms and clocks" (
   without: Set<Remedy>,
 ) {
   set_time_limit(120s)
-  (gym, booked) = loading.load(drawn_gyms.draw_clocked(seed))
-  check_best_move(Request { gym, booked, max_move }, without)
+  check_best_move(request_for(drawn_gyms.draw_clocked(seed), max_move), without)
 }

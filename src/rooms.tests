@@ -5,21 +5,15 @@ import ./gym_file { GymFile, Time }
 import ./loading
 import ./planner
 import ./saving
-import ./test_files { test_file }
+import ./test_files { passes, request_for, test_file }
 import ./timetable { Effort, People }
 
 fn planned(written: GymFile, remedies: [Remedy], max_move: plan.MaxMove = 15) -> GymFile? {
-  (gym, booked) = loading.load(written)
-  request = Request { gym, booked, max_move }
+  request = request_for(written, max_move)
   saving.revised(written, try planner.suggest(request, remedies))
 }
 
 fn places(file: GymFile) -> Int { file.classes.sum(class => Int(class.people)) }
-
-fn passes(file: GymFile) -> Bool {
-  (gym, schedule) = loading.load(file)
-  day.run(gym, schedule).is_within(gym.limit_ppm)
-}
 
 // Returns none if the classes share neither a room nor an instructor.
 fn shared_gap(a: gym_file.Class, b: gym_file.Class) -> Int? {
@@ -316,8 +310,7 @@ test "a class goes back to its room if a break will do there" {
   first = gym_file.Class { ..class_in("Small", 8, :hard), start: Time { minute: 600 }, fixed: true }
   var written = two_studios([first, class_in("Small", 8, :hard)])
   written.doors = [gym_file.Door { between: ("Small", "outside"), m3_per_hour: 700 }]
-  (gym, booked) = loading.load(written)
-  request = Request { gym, booked, max_move: 30 }
+  request = request_for(written, max_move: 30)
   var schedule = request.booked
   schedule.classes[1].room = 1
   var plan = try Plan.of(request, schedule)

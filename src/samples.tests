@@ -3,6 +3,7 @@ import ./airflow { Flow, Place, Rate }
 import ./building { Building, Room }
 import ./day { Gym, Schedule }
 import ./fans { ClockStep, Control, Controller, Fan, LagSeconds, Run, Stage, Thresholds }
+import ./plan { MaxMove, Request }
 import ./timetable { Class, Effort, Hours }
 
 pub type Volume = Int where 40 <= it <= 300
@@ -110,4 +111,8 @@ pub fn Sketch.schedule(self) -> Schedule {
   }
 
   Schedule { classes, fan_starts: [[]] }
+}
+
+pub fn Sketch.request(self, max_move: MaxMove = 20) -> Request {
+  Request { gym: @gym(), booked: @schedule(), max_move }
 }

@@ -1,9 +1,9 @@
 import ./day { Schedule }
 import ./drawn_gyms
-import ./loading
 import ./plan { Remedy, Request }
 import ./planner
 import ./samples { Booking, Sketch }
+import ./test_files { request_for }
 
 // Tries every trade in the ticket's words, each on a whole day. Returns those that pass, as the
 // giver, the taker and the number given.
@@ -33,22 +33,16 @@ fn passing_trades(request: Request, schedule: Schedule) -> List<(Int, Int, Int)>
   found
 }
 
-fn drawn_request(seed: u64) -> Request {
-  (gym, booked) = loading.load(drawn_gyms.draw(seed))
-  Request { gym, booked, max_move: 15 }
-}
-
 test "no plan for any gym file leaves a trade that passes" (seed: u64, remedies: List<Remedy>) {
   set_time_limit(120s)
-  request = drawn_request(seed)
+  request = request_for(drawn_gyms.draw(seed), max_move: 15)
   found = try planner.suggest(request, remedies + [:caps])
   expect passing_trades(request, found.schedule).is_empty()
 }
 
 test "nor does one with room changes" (seed: u64, remedies: List<Remedy>) {
   set_time_limit(120s)
-  (gym, booked) = loading.load(drawn_gyms.draw_flexible(seed))
-  request = Request { gym, booked, max_move: 15 }
+  request = request_for(drawn_gyms.draw_flexible(seed), max_move: 15)
   found = try planner.suggest(request, remedies + [:rooms, :caps])
   expect passing_trades(request, found.schedule).is_empty()
 }
@@ -57,7 +51,7 @@ test "trading from any caps leaves no trade, nobody below half and no fewer seat
   sketch: Sketch,
   absent: [samples.Turnout],
 ) {
-  request = Request { gym: sketch.gym(), booked: sketch.schedule(), max_move: 0 }
+  request = sketch.request(max_move: 0)
   var draft = request.booked
   for at, count in absent.first_items(draft.classes.size) {
     draft.classes[at].people -= count % (draft.classes[at].people + 1)
@@ -77,8 +71,7 @@ test "trading from any caps leaves no trade, nobody below half and no fewer seat
 
 // Each hard person adds 270 ppm to this sealed studio, and each moderate one 180.
 fn sealed_studio(limit: samples.Limit, bookings: List<Booking>) -> Request {
-  sketch = Sketch { door: 0, fan: 0, limit, bookings }
-  Request { gym: sketch.gym(), booked: sketch.schedule(), max_move: 0 }
+  Sketch { door: 0, fan: 0, limit, bookings }.request(max_move: 0)
 }
 
 fn traded_from(request: Request, places: [People]) -> List<Int> {

@@ -1,4 +1,3 @@
-import ./plan { Request }
 import ./samples { Booking, Sketch }
 
 test "with sensors, a turnout that's too small to start the fan is found" {
@@ -11,7 +10,7 @@ test "with sensors, a turnout that's too small to start the fan is found" {
     bookings: [Booking { people: 2 }, Booking { people: 10, gap: 15, minutes: 10 }],
   }
 
-  request = Request { gym: sketch.gym(), booked: sketch.schedule(), max_move: 0 }
+  request = sketch.request(max_move: 0)
   expect failing_turnouts(try Plan.of(request, request.booked), 0) == [1]
 }
 
@@ -21,7 +20,7 @@ test "of several turnouts that fail, all are found" {
   first = Booking { people: 12, effort: :resting }
   bookings: List<Booking> = [first, Booking { people: 10, gap: 15, minutes: 10 }]
   sketch = Sketch { door: 0, control: :sensors, limit: 1300, bookings }
-  request = Request { gym: sketch.gym(), booked: sketch.schedule(), max_move: 0 }
+  request = sketch.request(max_move: 0)
   failing = List
     .filled_by(12, people => people)
     .filter(people => not day.passes(request.gym, request.booked.with_people(0, people)))
