@@ -34,7 +34,7 @@ test "turnouts that are in a row make a range, and the last item follows an or" 
   expect in_ranges([0, 2, 4, 5, 6]) == "0, 2 or 4 to 6"
 }
 
-test "the warning goes with its own class, wherever that's listed" {
+test "a warning names its own class, wherever that's listed" {
   bookings: List<Booking> = [Booking { people: 9 }, Booking { people: 10, gap: 15, minutes: 10 }]
   sketch = Sketch { door: 0, control: :sensors, limit: 1300, bookings }
   var request = sketch.request(max_move: 0)
@@ -43,7 +43,7 @@ test "the warning goes with its own class, wherever that's listed" {
   expect describe(capped).starts_with(capped_with_warning)
 }
 
-test "a class that isn't capped gets the warning too" {
+test "a class that isn't capped gets a warning if a smaller turnout fails" {
   // The plan counts on the first class to start the fan, and takes all 13 people to do it in time.
   first = Booking { minutes: 20, people: 13, effort: :light }
   bookings: List<Booking> = [first, Booking { minutes: 20, people: 12 }]
@@ -55,7 +55,7 @@ test "a class that isn't capped gets the warning too" {
   expect describe(found).contains("turnout of 0 to 12 for")
 }
 
-test "so does a day that needs no change" {
+test "a day that needs no change gets a warning if a smaller turnout fails" {
   bookings: List<Booking> = [Booking { people: 2 }, Booking { people: 10, gap: 15, minutes: 10 }]
   sketch = Sketch { door: 0, control: :sensors, limit: 1300, bookings }
   request = sketch.request(max_move: 0)
@@ -203,7 +203,9 @@ test "following the printed advice for any gym file gives the saved file, which 
   }
 }
 
-test "so does following it for fans on clocks" (seed: u64) {
+test "following the printed advice for fans on clocks gives the saved file, which passes" (
+  seed: u64,
+) {
   set_time_limit(120s)
   written = drawn_gyms.draw_clocked(seed)
   request = request_for(written, max_move: 15)

@@ -22,7 +22,7 @@ test "constant flows that don't balance are refused, with the room" {
   }
 }
 
-test "one stage that doesn't balance is enough" {
+test "a fan is refused if even one of its stages doesn't balance" {
   roof = fan("Roof", [through(1, 100, 100), through(1, 200, 250)])
   expect Building.new(two_rooms(), through(1, 50, 50), [roof]) fails Imbalance {
     room: "Yoga",

@@ -13,7 +13,10 @@ test "with timers, every turnout below a cap passes too" (sketch: Sketch) {
   }
 }
 
-test "with timers, so does any mix of smaller turnouts, in any gym file" (seed: u64, absent: [u8]) {
+test "with timers, any mix of turnouts below the caps passes, in any gym file" (
+  seed: u64,
+  absent: [u8],
+) {
   request = request_for(GymFile { ..drawn_gyms.draw(seed), control: :timers }, max_move: 0)
   var schedule = cut_until_passing(request, request.booked).schedule
   for at, count in absent.first_items(schedule.classes.size) {

@@ -94,7 +94,7 @@ test "a duct that's off by one in any gym file is refused, with one of its rooms
   panic("the file was accepted")
 }
 
-test "an off_ppm is refused by itself too, if the fan has no sensors" {
+test "an off_ppm with no on_ppm is refused if the fan has no sensors" {
   var file = gym_file.parse(evening)
   file.fans[1].sensors = []
   file.fans[1].stages[0].on_ppm = none

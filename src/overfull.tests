@@ -11,7 +11,7 @@ test "a sealed room is only hopeless past the limit" {
   expect is_hopeless(Gym { ..sketch.gym(), limit_ppm: 3099 }, class)
 }
 
-test "the best case has the fan in its top stage" {
+test "a class is only hopeless if it fails with the fan in its top stage" {
   // At 6 air changes an hour, each person adds 86 ppm, and there's room for 1,100.
   (people, is_too_many) = each((12, false), (13, true))
   sketch = Sketch { door: 0, bookings: [Booking { people }] }

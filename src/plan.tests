@@ -25,7 +25,7 @@ test "a plan may move a class a little, or cap one, even a fixed one" {
   expect is_adopted(classes => classes[0].people = 3)
 }
 
-test "a plan can't do anything else to a class" {
+test "a plan can't move a fixed class, or take any class too far, drop, shorten, ease or enlarge it" {
   expect not is_adopted(classes => classes[0].start -= 1)
   expect not is_adopted(classes => classes[1].start += 16)
   expect not is_adopted(classes => classes[1].start -= 11)

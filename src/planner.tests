@@ -53,7 +53,7 @@ test "a gentle class keeps its places when the trouble is next door" {
   expect places[0] < 25 and places[1] == 4
 }
 
-test "other remedies never cost places, and only the allowed ones are used" (
+test "no remedy seats fewer than caps alone, and only the allowed ones are used" (
   sketch: Sketch,
   remedies: List<Remedy>,
 ) {
@@ -267,7 +267,7 @@ test "nobody is turned away if moving one class would seat everyone" (
   check_best_move(request, without)
 }
 
-test "nor in any gym file, with instructors, other rooms and clocks" (
+test "nobody is turned away if one move would seat everyone, with instructors, rooms and clocks" (
   seed: u64,
   max_move: Reach,
   without: Set<Remedy>,

@@ -1,4 +1,5 @@
-// These check plans against the ticket's words, on the gym file itself and with whole days.
+// These check plans against the rules under "Changeovers" and "Room changes" in README.md. They
+// work on the gym file itself and with whole days, apart from the code that makes a plan.
 import random
 import ./drawn_gyms
 import ./gym_file { GymFile, Time }
@@ -110,7 +111,10 @@ test "rooms only change if that's allowed, and seats more or makes the only plan
   check_halves(written, in_place, file)
 }
 
-test "both of those hold once starts have been widened" (seed: u64, without: Set<Remedy>) {
+test "with clocks, a plan keeps every rule, and only changes rooms to seat more" (
+  seed: u64,
+  without: Set<Remedy>,
+) {
   set_time_limit(120s)
   written = drawn_gyms.draw_clocked(seed)
   remedies = Remedy.all.filter(remedy => remedy is :fans | :rooms or not without.has(remedy))
@@ -247,7 +251,7 @@ test "a class that can't move into a gap pushes the one in its new room aside" {
     == "10 at 11:30 in Main, 0 at 11:00 in Small, 2 at 10:55 in Main"
 }
 
-test "a class that starts with the newcomer is pushed too" {
+test "a class is pushed aside by one that comes into its room with the same start" {
   opening = Time { minute: 600 }
   hard = gym_file.Class { ..class_in("Small", 20, :hard), start: opening, minutes: 15 }
   gentle = gym_file.Class { ..class_in("Main", 2, :light), start: opening, other_rooms: none }
@@ -326,7 +330,7 @@ test "classes that aren't on together swap too, when neither could share the oth
     == "12 at 10:00 in Main, 12 at 11:00 in Small"
 }
 
-test "no loss is likely just if the day passes" (seed: u64) {
+test "the likely loss of places is 0 just if the day passes" (seed: u64) {
   (gym, booked) = loading.load(drawn_gyms.draw(seed))
   expect (likely_loss(gym, booked) == 0) == day.passes(gym, booked)
 }

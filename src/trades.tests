@@ -5,8 +5,8 @@ import ./planner
 import ./samples { Booking, Sketch }
 import ./test_files { request_for }
 
-// Tries every trade in the ticket's words, each on a whole day. Returns those that pass, as the
-// giver, the taker and the number given.
+// Tries every trade that README.md gives under "Who bears a cap", each on a whole day. Returns
+// those that pass, as the giver, the taker and the number given.
 fn passing_trades(request: Request, schedule: Schedule) -> List<(Int, Int, Int)> {
   var found = List<(Int, Int, Int)>()
   booked = request.booked.classes
@@ -40,7 +40,7 @@ test "no plan for any gym file leaves a trade that passes" (seed: u64, remedies:
   expect passing_trades(request, found.schedule).is_empty()
 }
 
-test "nor does one with room changes" (seed: u64, remedies: List<Remedy>) {
+test "no plan with room changes leaves a trade that passes" (seed: u64, remedies: List<Remedy>) {
   set_time_limit(120s)
   request = request_for(drawn_gyms.draw_flexible(seed), max_move: 15)
   found = try planner.suggest(request, remedies + [:rooms, :caps])
