@@ -97,38 +97,55 @@ def run(arguments, exit_code):
     print(f"{time.monotonic() - began:5.1f} s  {arguments}")
 
 
-for gym in [large_club(), flexible_club(), clocked_club(), extremes(), downwind()]:
+def write_gym(gym):
     with open("gym.json", "w") as file:
         json.dump(gym, file)
+
+
+def suggested(gym, options=""):
+    """Returns the plan that's saved for this gym, once it has been seen to pass and keep the rules."""
+    write_gym(gym)
+    run(f"suggest gym.json --out plan.json {options}", 0)
+    run("simulate plan.json", 0)
+    with open("plan.json") as file:
+        plan = json.load(file)
+    os.remove("plan.json")
+    for fan, planned in zip(gym.get("fans", []), plan["fans"], strict=True):
+        marks = {clock(at).zfill(5) for at in range(0, 1441, fan.get("clock_step_minutes", 1))}
+        assert all({start["from"], start["until"]} <= marks for start in planned["starts"])
+    for booked, planned in zip(gym["classes"], plan["classes"], strict=True):
+        assert isinstance(planned["people"], int) and planned["people"] <= booked["people"]
+        assert not booked.get("fixed") or planned["start"] == booked["start"].zfill(5)
+        others = [] if booked.get("fixed") else booked.get("other_rooms", [])
+        assert planned["room"] in [booked["room"], *others]
+        assert planned.get("instructor") == booked.get("instructor")
+    return plan
+
+
+def run_every_command(gym):
+    """Returns the plans for timers and for sensors."""
+    write_gym(gym)
     run("simulate gym.json", 1)
     run("simulate gym.json --csv", 1)
     run("compare gym.json", 0)
-    for control in ["timers", "sensors"]:
-        run(f"suggest gym.json --control {control} --out plan.json", 0)
-        run("simulate plan.json", 0)
-        with open("plan.json") as file:
-            plan = json.load(file)
-            for fan, planned in zip(gym.get("fans", []), plan["fans"], strict=True):
-                marks = {clock(at).zfill(5) for at in range(0, 1441, fan.get("clock_step_minutes", 1))}
-                assert all({start["from"], start["until"]} <= marks for start in planned["starts"])
-            for booked, planned in zip(gym["classes"], plan["classes"], strict=True):
-                assert isinstance(planned["people"], int) and planned["people"] <= booked["people"]
-                assert not booked.get("fixed") or planned["start"] == booked["start"].zfill(5)
-                others = [] if booked.get("fixed") else booked.get("other_rooms", [])
-                assert planned["room"] in [booked["room"], *others]
-                assert planned.get("instructor") == booked.get("instructor")
+    return [suggested(gym, f"--control {control}") for control in ["timers", "sensors"]]
 
-# The halls have air for 1,000 hard people, and two of them make room for three moderate ones.
-with open("plan.json") as file:
-    assert [planned["people"] for planned in json.load(file)["classes"]] == [500, 750]
 
-# That swap is dropped, and the club's own room changes are still made.
-gym = tempting_club()
-with open("gym.json", "w") as file:
-    json.dump(gym, file)
-run("suggest gym.json --out plan.json", 0)
-run("simulate plan.json", 0)
-with open("plan.json") as file:
-    classes = json.load(file)["classes"]
-assert [(planned["room"], planned["people"]) for planned in classes[-2:]] == [("Small", 3), ("Main", 6)]
-assert any(booked["room"] != planned["room"] for booked, planned in zip(gym["classes"], classes))
+def check_hundreds_trade():
+    """The halls have air for 1,000 hard people, and two of them make room for three moderate ones."""
+    for plan in run_every_command(downwind()):
+        assert [planned["people"] for planned in plan["classes"]] == [500, 750]
+
+
+def check_dropped_swap():
+    """The swap that would cancel a class is dropped, and the club's own room changes are made."""
+    gym = tempting_club()
+    classes = suggested(gym)["classes"]
+    assert [(planned["room"], planned["people"]) for planned in classes[-2:]] == [("Small", 3), ("Main", 6)]
+    assert any(booked["room"] != planned["room"] for booked, planned in zip(gym["classes"], classes))
+
+
+for make_gym in [large_club, flexible_club, clocked_club, extremes]:
+    run_every_command(make_gym())
+check_hundreds_trade()
+check_dropped_swap()
