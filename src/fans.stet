@@ -65,11 +65,6 @@ pub spec fn highest_run(runs: [Run], minute: Int) -> Int {
 // Returns the highest stage of the runs that cover this minute.
 pub fn timed_stage(runs: [Run], minute: Int) -> Size {
   claim result == highest_run(runs, minute)
-  claim every run in runs {
-    if run.from <= minute < run.until { result >= run.stage }
-  }
-
-  claim result == 0 or any run in runs { run.from <= minute < run.until and run.stage == result }
 
   var stage: Size = 0
   for run in runs {
@@ -117,13 +112,6 @@ pub fn Fan.sensed_stage(self, current: Size, readings: [Int]) -> Size {
 
   // The fan is in the highest stage that any of its sensors calls for.
   claim if @controller is some(controller) {
-    (result == 0 or is_called_for(controller, result, current, readings))
-      and every higher in result + 1..controller.thresholds.size + 1 {
-        not is_called_for(controller, higher, current, readings)
-      }
-  }
-
-  claim if @controller is some(controller) {
     result == highest_called_for(controller, controller.thresholds.size, current, readings)
   }
 
@@ -137,7 +125,9 @@ pub fn Fan.sensed_stage(self, current: Size, readings: [Int]) -> Size {
     highest = max(highest, readings[room])
   }
 
-  stage_for_reading(controller.thresholds, current, highest / air.ppb_per_ppm)
+  stage = stage_for_reading(controller.thresholds, current, highest / air.ppb_per_ppm)
+  prove stage == 0 or is_called_for(controller, stage, current, readings)
+  stage
 }
 
 // Returns the stage that a reading calls for, when the last one called for `current`.

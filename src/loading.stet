@@ -13,12 +13,6 @@ const outside = "outside"
 
 pub fn load(file: GymFile) -> (Gym, Schedule) {
   claim if succeeds { timetable.is_runnable(result.1.classes, result.0.hours) }
-  claim if succeeds { result.0.limit_ppm == file.limit_ppm }
-  claim if succeeds {
-    result.1.classes.size == file.classes.size and every at, class in result.1.classes {
-      class.is_fixed == file.classes[at].fixed and class.start == file.classes[at].start.minute
-    }
-  }
 
   // Nothing in the file is left out or changed, and nothing is added.
   claim if succeeds {
