@@ -25,8 +25,6 @@
 
 ## Other rules
 - The limit applies to the air itself, and not to what a sensor reads. Exactly at the limit passes.
-- A plan has to pass with its classes full. Warnings are for one class at a time, so a plan with none
-  can still fail when several are short.
 - The air moves in steps of 5 seconds, so a room whose air can be replaced faster is refused.
 - Fans choose their stages once a minute. Where timer runs, starts or the sensors ask for different
   stages, the highest wins.
@@ -35,7 +33,6 @@
 - A minute is over the limit if any moment of it is. Levels are shown rounded up.
 - Volumes, flows, watts and ppm go up to a million, a class up to 1,000 people, and a lag to an hour.
 - Unknown fields, overlapping classes in a room, and two rooms or fans with one name are refused.
-- A class that's pushed along by another moves in steps of 5 minutes too, earlier or later.
 - Room changes aside, a class only goes past another if fan starts and breaks that keep the order
   lose places. Of the single moves that then seat everyone, the shortest is made. A tie goes to the
   class that's listed first, and then to the later time.

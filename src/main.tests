@@ -14,6 +14,25 @@ fn check_output(name: Str, command: Str, exit_code: u8 = 0) {
   })
 }
 
+const readme: Str = embed "../README.md"
+const readme_gym: Str = embed "../examples/studio.json"
+
+test "the example in README.md runs as shown" with scenarios {
+  expect readme.contains(readme_gym)
+  with_gym(readme_gym, () => {
+    for (command, exit_code) in [
+      ("simulate gym.json", 1),
+      ("suggest gym.json --out plan.json", 0),
+    ] {
+      result = run_command(command)
+      shown = result.stdout.lines().map(line => if line.is_empty() { "" } else { "    {line}" })
+      expect result.exit_code == exit_code and readme.contains(":\n\n{shown.join("\n")}\n\n")
+    }
+
+    expect run_command("simulate plan.json").exit_code == 0
+  })
+}
+
 test "simulate blames a class that's spoiled by its neighbors" with scenarios {
   with_gym(evening, () => {
     expect run_command("simulate gym.json")
