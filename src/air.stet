@@ -121,6 +121,7 @@ pub fn Air.step(edit self, flows: [Flow], exhaled: [Int]) {
   }
 
   for room, liters in exhaled {
+    // Each room that's done has its mixed air and its own breath, and a level to match.
     invariant every done in 0..room {
       @amounts[done] == mixed[done] + exhaled[done] * amount_per_liter
         and @levels[done] == @amounts[done] / (@volumes[done] * steps_per_hour)

@@ -27,9 +27,11 @@ pub fn is_hopeless(gym: Gym, class: Class) -> Bool {
   // No room is ever cleaner than outdoors.
   proof bound_starts(gym, class)
   for minute in class.start..class.end() {
+    // The real room is never cleaner than `level` as a minute begins.
     invariant is_lower_bound(gym, class, minute, 0, level)
 
     for step in 0..air.steps_per_minute {
+      // The same holds at each step within the minute.
       invariant is_lower_bound(gym, class, minute, step, level)
 
       proof bound_rises(gym, class, minute, step, level)
